@@ -1,0 +1,17 @@
+# Notes
+
+## Open questions about the spec
+- **What if a visit is booked on an unavailable day?** It can neither stay nor move, so the whole
+  call is refused, and the failure names the earliest such day.
+- **Should an item that can't have all its visits get some of them?** For now it gets none, and no
+  visit is added for its sake.
+- **Must an item's visits be spread out?** The spec only says "distinct", so they may be on
+  consecutive days.
+
+## Rules that must always hold
+1. Every served item gets exactly the visits that it needs, on different days inside its window.
+2. No visit lands on an unavailable day.
+3. Nobody pays for a call-out that they could have done without: no plan adds fewer visits.
+4. A booked visit is never moved or dropped.
+5. An item goes unserved only if its window has too few available days, and then it's named.
+6. Moving a visit as its leeway allows never costs an item a visit.

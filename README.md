@@ -1,0 +1,3 @@
+# visits
+
+Chooses the fewest visits that fall inside every item's window of acceptable days.
