@@ -1,0 +1,38 @@
+const min_day = Int.min_value()
+const max_day = Int.max_value()
+
+expect of([5, -1, 5, 3, -1]) == [-1, 3, 5]
+expect of([]).is_empty()
+
+// The days from 0 to 7 whose bits are set.
+fn days_in(bits: Int) -> List<Int> {
+  var days = List<Int>()
+  for day in 0..8 {
+    if ((bits >> day) & 1) == 1 { days.push(day) }
+  }
+
+  days
+}
+
+test "every set of eight days answers as a walk through it would" {
+  for bits in 0..256 {
+    days = days_in(bits)
+    for day in -1..=8 {
+      expect has(days, day) == days.has(day)
+      for last in -1..=8 {
+        expect count_between(days, day, last) == days.count(other => day <= other <= last)
+      }
+
+      var earlier = day
+      while days.has(earlier) { earlier -= 1 }
+      expect latest_free(days, day) == earlier
+    }
+  }
+}
+
+test "the ends of Int's range are days like any other" {
+  days = [min_day, min_day + 1, max_day - 1, max_day]
+  expect count_between(days, min_day, max_day) == 4
+  expect latest_free(days, max_day) == max_day - 2
+  expect latest_free(days, min_day + 1) is none
+}
