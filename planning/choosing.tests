@@ -19,7 +19,6 @@ test "a window that needs several visits fills the gaps between earlier ones" {
 test "a window may be as wide as Int, or lie at either end of it" {
   low = Int.min_value()
   high = Int.max_value()
-  expect window(low, high).count_free([0]) == (i128(1) << 64) - 1
   expect fewest_days([window(low, high, needs: 3), window(low, low + 1, needs: 2)], [high])
     == [low, low + 1, high - 1]
 }

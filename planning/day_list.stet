@@ -19,6 +19,12 @@ pub fn count_between(days: [Int], first: Int, last: Int) -> Size {
   if last < first { 0 } else { count_through(days, last) - count_before(days, first) }
 }
 
+// How many days from `first` to `last` aren't taken. The widest range has 2^64 days.
+pub fn count_free(taken: [Int], first: Int, last: Int) -> i128 {
+  if last < first { return 0 }
+  i128(last) - i128(first) + 1 - i128(count_between(taken, first, last))
+}
+
 pub fn has(days: [Int], day: Int) -> Bool { days.get(count_before(days, day)) == day }
 
 // The latest day up to and including `day` that isn't taken, or none if they all are.

@@ -33,6 +33,7 @@ test "every set of eight days answers as a walk through it would" {
 test "the ends of Int's range are days like any other" {
   days = [min_day, min_day + 1, max_day - 1, max_day]
   expect count_between(days, min_day, max_day) == 4
+  expect count_free(days, min_day, max_day) == (i128(1) << 64) - 4
   expect latest_free(days, max_day) == max_day - 2
   expect latest_free(days, min_day + 1) is none
 }

@@ -1,0 +1,62 @@
+import visits { BookedOnUnavailableDay, Plan, Unserved, Window }
+
+fn window(first: Int, last: Int, needs: Size = 1) -> Window { Window { first, last, needs } }
+
+fn groups(plan: Plan) -> List<(Int, List<Size>)> {
+  plan.visits.map(visit => (visit.day, visit.members))
+}
+
+test "nothing to serve needs no visits" {
+  plan = visits.plan([])
+  expect plan.visits.is_empty() and plan.unserved.is_empty()
+}
+
+test "items whose windows overlap share a visit" {
+  plan = visits.plan([window(8, 9), window(3, 7), window(1, 4)])
+  expect groups(plan) == [(4, [1, 2]), (9, [0])]
+  expect plan.added_count() == 2
+}
+
+test "an item gets only the visits that it needs, and the latest of those it could have" {
+  plan = visits.plan([window(1, 9, needs: 2), window(2, 2), window(4, 4), window(6, 6)])
+  expect groups(plan) == [(2, [1]), (4, [0, 2]), (6, [0, 3])]
+}
+
+test "a booked visit is used before an added one, and stays even if it serves nothing" {
+  plan = visits.plan([window(1, 9), window(6, 8)], booked: [20, 2, 2])
+  expect groups(plan) == [(2, [0]), (8, [1]), (20, [])]
+  expect plan.visits.map(visit => visit.is_booked) == [true, false, true]
+  expect plan.added_count() == 1
+}
+
+test "a day that's booked twice is still one visit" {
+  expect groups(visits.plan([window(1, 3, needs: 2)], booked: [3, 3])) == [(2, [0]), (3, [0])]
+}
+
+test "a closed day can split one visit into two" {
+  expect groups(visits.plan([window(1, 3), window(3, 5)], unavailable: [3])) == [(2, [0]), (5, [1])]
+}
+
+test "a window with too few available days is named, and gets no visits" {
+  windows = [window(5, 6), window(1, 4), window(3, 6, needs: 3), window(9, 7)]
+  plan = visits.plan(windows, booked: [3], unavailable: [6, 5, 5])
+  expect groups(plan) == [(3, [1])]
+  expect plan.unserved == [
+    Unserved { item: 0, available_days: 0 },
+    Unserved { item: 2, available_days: 2 },
+    Unserved { item: 3, available_days: 0 },
+  ]
+}
+
+test "an item that needs no visits is served, even with no available day" {
+  plan = visits.plan([window(1, 1, needs: 0), window(5, 2, needs: 0)], unavailable: [1])
+  expect plan.visits.is_empty() and plan.unserved.is_empty()
+}
+
+test "a visit booked on an unavailable day is refused" {
+  expect visits.plan([], booked: [9, 1, 4], unavailable: [9, 4]) fails BookedOnUnavailableDay {
+    day: 4,
+  }
+
+  expect "{BookedOnUnavailableDay { day: 4 }}" == "a visit is booked on day 4, which is unavailable"
+}
