@@ -9,20 +9,26 @@ pub module
 import ./planning/choosing
 import ./planning/day_list
 import ./planning/grouping
-import ./planning/window as windows_module
+import ./planning/leeway as leeway_module
+import ./planning/window as window_module
 
-pub type Window = windows_module.Window
+pub type Window = window_module.Window
+pub type Leeway = leeway_module.Leeway
 
 // `members` has the items that the visit serves, in ascending order. Only a booked visit can have
-// none.
-pub data Visit { day: Int, is_booked: Bool, members: List<Size> }
+// none. A booked visit's leeway is just its own day.
+pub data Visit { day: Int, is_booked: Bool, members: List<Size>, leeway: Leeway }
 
 // An item whose window has fewer available days than the visits that it needs.
 pub data Unserved { item: Size, available_days: Size }
 
 // The visits, booked and added, are in order of their days, and the unserved items are in the order
 // that they were given.
-pub type Plan { pub readonly visits: List<Visit>, pub readonly unserved: List<Unserved> }
+pub type Plan {
+  pub readonly visits: List<Visit>,
+  pub readonly unserved: List<Unserved>,
+  taken_days: List<Int>,
+}
 
 // Such a visit can neither stay nor move, so the caller has to decide which of the two is wrong.
 pub data BookedOnUnavailableDay { day: Int }
@@ -42,16 +48,25 @@ pub fn plan(windows: [Window], booked: [Int] = [], unavailable: [Int] = []) -> P
   }
 
   needs = divide_needs(windows, booked_days, closed_days)
-  added_days = choosing.fewest_days(needs.added, day_list.of(booked_days + closed_days))
+  blocked_days = day_list.of(booked_days + closed_days)
+  added_days = choosing.fewest_days(needs.added, blocked_days)
+  taken_days = day_list.of(blocked_days + added_days)
 
-  var visits = visits_on(booked_days, needs.booked, is_booked: true)
-  visits.append(visits_on(added_days, needs.added, is_booked: false))
+  var visits = visits_on(booked_days, needs.booked, taken_days, is_booked: true)
+  visits.append(visits_on(added_days, needs.added, taken_days, is_booked: false))
   visits.sort_by_int(visit => visit.day)
-  Plan { visits, unserved: needs.unserved }
+  Plan { visits, unserved: needs.unserved, taken_days }
 }
 
 // How many call-outs the plan needs beyond those that were booked.
 pub fn Plan.added_count(self) -> Size { @visits.count(visit => not visit.is_booked) }
+
+// Whether one of this plan's visits could be on `day` and serve the same items, with the other
+// visits left where they are.
+pub fn Plan.can_move(self, visit: Visit, day: Int) -> Bool {
+  day == visit.day
+    or (visit.leeway.earliest <= day <= visit.leeway.latest and not day_list.has(@taken_days, day))
+}
 
 // Each item's window twice: with what it needs of the booked visits, and of the added ones. An
 // unserved item needs nothing of either.
@@ -76,10 +91,17 @@ fn divide_needs(windows: [Window], booked_days: [Int], closed_days: [Int]) -> Ne
   needs
 }
 
-fn visits_on(days: [Int], windows: [Window], is_booked: Bool) -> List<Visit> {
+fn visits_on(days: [Int], windows: [Window], taken_days: [Int], is_booked: Bool) -> List<Visit> {
   var visits = List<Visit>()
   for at, members in take grouping.members_by_day(windows, days) {
-    visits.push(Visit { day: days[at], is_booked, members })
+    day = days[at]
+    leeway = if is_booked {
+      Leeway { earliest: day, latest: day }
+    } else {
+      leeway_module.of(day, members, windows, taken_days)
+    }
+
+    visits.push(Visit { day, is_booked, members, leeway })
   }
 
   visits

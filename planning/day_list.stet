@@ -41,3 +41,17 @@ pub fn latest_free(taken: [Int], day: Int) -> Int? {
 
   taken[low].checked_sub(1)
 }
+
+// The earliest day from `day` on that isn't taken, or none if they all are.
+pub fn earliest_free(taken: [Int], day: Int) -> Int? {
+  at = count_before(taken, day)
+  if taken.get(at) != day { return day }
+
+  var low = at, high = taken.size - 1
+  while low < high {
+    middle = high - (high - low) / 2
+    if taken[middle] - (middle - at) == day { low = middle } else { high = middle - 1 }
+  }
+
+  taken[low].checked_add(1)
+}

@@ -26,6 +26,10 @@ test "every set of eight days answers as a walk through it would" {
       var earlier = day
       while days.has(earlier) { earlier -= 1 }
       expect latest_free(days, day) == earlier
+
+      var later = day
+      while days.has(later) { later += 1 }
+      expect earliest_free(days, day) == later
     }
   }
 }
@@ -36,4 +40,6 @@ test "the ends of Int's range are days like any other" {
   expect count_free(days, min_day, max_day) == (i128(1) << 64) - 4
   expect latest_free(days, max_day) == max_day - 2
   expect latest_free(days, min_day + 1) is none
+  expect earliest_free(days, min_day) == min_day + 2
+  expect earliest_free(days, max_day - 1) is none
 }

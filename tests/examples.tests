@@ -1,4 +1,4 @@
-import visits { BookedOnUnavailableDay, Plan, Unserved, Window }
+import visits { BookedOnUnavailableDay, Leeway, Plan, Unserved, Window }
 
 fn window(first: Int, last: Int, needs: Size = 1) -> Window { Window { first, last, needs } }
 
@@ -51,6 +51,16 @@ test "a window with too few available days is named, and gets no visits" {
 test "an item that needs no visits is served, even with no available day" {
   plan = visits.plan([window(1, 1, needs: 0), window(5, 2, needs: 0)], unavailable: [1])
   expect plan.visits.is_empty() and plan.unserved.is_empty()
+}
+
+test "an added visit can slide to any free day that suits its members, and a booked one can't" {
+  plan = visits.plan([window(1, 9, needs: 2), window(2, 12, needs: 2)], [6], unavailable: [2, 4])
+  expect plan.visits.map(visit => visit.leeway)
+    == [Leeway { earliest: 6, latest: 6 }, Leeway { earliest: 3, latest: 9 }]
+
+  days = List.filled_by(14, day => day)
+  expect days.filter(day => plan.can_move(plan.visits[0], day)) == [6]
+  expect days.filter(day => plan.can_move(plan.visits[1], day)) == [3, 5, 7, 8, 9]
 }
 
 test "a visit booked on an unavailable day is refused" {

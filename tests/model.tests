@@ -1,6 +1,6 @@
 // Compares plans on a calendar of eight days with a search through every set of days.
 import random
-import visits { BookedOnUnavailableDay, Plan, Unserved, Window }
+import visits { BookedOnUnavailableDay, Leeway, Plan, Unserved, Window }
 
 const day_count = 8
 
@@ -68,6 +68,21 @@ fn expect_right_members(case: Case, plan: Plan) {
   expect plan.unserved == unserved
 }
 
+fn expect_right_leeway(case: Case, plan: Plan) {
+  schedules = case.schedules()
+  for visit in plan.visits {
+    others = plan.visits.map(other => other.day).filter(day => day != visit.day)
+    choices = case.days().filter(day => {
+      schedules.has((others + [day]).sorted())
+        and visit.members.all(item => count_inside([day], case.windows[item]) == 1)
+    })
+
+    expect case.days().filter(day => plan.can_move(visit, day)) == choices
+    expect visit.leeway == Leeway { earliest: choices[0], latest: choices[choices.size - 1] }
+    expect visit.leeway.latest == visit.day
+  }
+}
+
 fn expect_agreement(case: Case) {
   if case.booked.filter(day => case.unavailable.has(day)).min() is some(day) {
     expect visits.plan(case.windows, case.booked, case.unavailable) fails BookedOnUnavailableDay {
@@ -80,6 +95,7 @@ fn expect_agreement(case: Case) {
   plan = visits.plan(case.windows, case.booked, case.unavailable)
   expect_best_days(case, plan)
   expect_right_members(case, plan)
+  expect_right_leeway(case, plan)
 }
 
 fn random_days(edit rng: random.Rng, origin: Int) -> List<Int> {
