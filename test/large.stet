@@ -1,0 +1,62 @@
+// Plans inputs of a million windows or days, in the shapes that would make a simpler planner take
+// quadratic time, and checks each answer.
+import random
+import visits { Window }
+
+const size = 1_000_000
+
+// Returns the number of added visits, after checking that the plan serves every item.
+fn run(name: Str, windows: [Window], booked: [Int] = [], unavailable: [Int] = []) -> Size {
+  start = Clock.monotonic()
+  plan = visits.plan(windows, booked, unavailable)
+  Console.print(
+    "{name}: {plan.added_count()} visits added in {(Clock.monotonic() - start).ms()} ms"
+  )
+
+  closed = Set.of(unavailable)
+  var received = List.filled(windows.size, 0)
+  for visit in plan.visits {
+    if closed.has(visit.day) { panic("{name}: day {visit.day} is unavailable") }
+    for item in visit.members {
+      if not windows[item].has(visit.day) { panic("{name}: item {item} is served out of time") }
+      received[item] += 1
+    }
+  }
+
+  if received != windows.map(window => Int(window.needs)) { panic("{name}: an item lacks visits") }
+  plan.added_count()
+}
+
+fn expect_added(count: Size, expected: Size) {
+  if count != expected { panic("{count} visits were added, and not {expected}") }
+}
+
+fn main() {
+  var rng = random.new(1)
+  scattered = List.filled_by(size, _ => {
+    first = rng.below(size)
+    Window { first, last: first + 10 + rng.below(60), needs: 1 + rng.below(4) }
+  })
+
+  weekends = List.filled_by(size, day => day).filter(day => day % 7 >= 5)
+  _ = run("scattered windows", scattered, List.filled_by(size / 70, n => n * 70), weekends)
+
+  // Every window starts in one long closure, or ends in it.
+  closure = List.filled_by(size, day => day)
+  around = List.filled_by(size, n => if n % 2 == 0 {
+    Window { first: n, last: size + 1 }
+  } else {
+    Window { first: -5, last: n }
+  })
+
+  expect_added(run("a long closure", around, unavailable: closure), 2)
+
+  // The last window has to fill the gaps between all the visits before it.
+  var combed = List.filled_by(size / 2, n => Window { first: n * 2, last: n * 2 })
+  combed.push(Window { first: Int.min_value(), last: size, needs: size })
+  expect_added(run("one item with many visits", combed), size)
+
+  // Each leeway starts at the far end of a long run of bookings.
+  daily = [Window { first: 0, last: Int.max_value(), needs: size * 2 }]
+  expect_added(run("many bookings", daily, booked: closure), size)
+}
