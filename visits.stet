@@ -7,6 +7,7 @@
 pub module
 
 import ./planning/choosing
+import ./planning/counting { is_ascending }
 import ./planning/day_list
 import ./planning/grouping
 import ./planning/leeway as leeway_module
@@ -29,6 +30,7 @@ pub type Plan {
   pub readonly unserved: List<Unserved>,
   taken_days: List<Int>,
 }
+  claim is_ascending(@taken_days)
 
 // Such a visit can neither stay nor move, so the caller has to decide which of the two is wrong.
 pub data BookedOnUnavailableDay { day: Int }
@@ -74,6 +76,8 @@ type Needs { booked: List<Window>, added: List<Window>, unserved: List<Unserved>
 
 // An item uses booked visits first, since they're paid for and have no leeway to lose.
 fn divide_needs(windows: [Window], booked_days: [Int], closed_days: [Int]) -> Needs {
+  proved require is_ascending(booked_days), is_ascending(closed_days)
+
   var needs = Needs { booked: [], added: [], unserved: [] }
   for item, window in windows {
     available = day_list.count_free(closed_days, window.first, window.last)
@@ -92,6 +96,8 @@ fn divide_needs(windows: [Window], booked_days: [Int], closed_days: [Int]) -> Ne
 }
 
 fn visits_on(days: [Int], windows: [Window], taken_days: [Int], is_booked: Bool) -> List<Visit> {
+  proved require is_ascending(days), is_ascending(taken_days)
+
   var visits = List<Visit>()
   for at, members in take grouping.members_by_day(windows, days) {
     day = days[at]

@@ -1,57 +1,107 @@
 // Sets of days, kept as lists in ascending order with no repeats. Every question is answered by
 // binary search, so neither a wide window nor a long closure is ever walked a day at a time.
+import ./counting { count_of_run, free_within, is_ascending, run_is_unbroken, within }
 
 // Puts days in ascending order, and drops the repeats.
 pub fn of(days: [Int]) -> List<Int> {
+  claim is_ascending(result)
+  claim every day in days { result.has(day) }
+  claim every day in result { days.has(day) }
+
   var ascending = days.sorted()
   ascending.dedup()
   ascending
 }
 
 // How many of the days are earlier than `day`.
-pub fn count_before(days: [Int], day: Int) -> Size { days.partition_point(other => other < day) }
+pub fn count_before(days: [Int], day: Int) -> Size {
+  proved require is_ascending(days)
+  claim result <= days.size and every at in 0..days.size { (days[at] < day) == (at < result) }
+
+  days.partition_point(other => other < day)
+}
 
 // How many of the days are no later than `day`.
-pub fn count_through(days: [Int], day: Int) -> Size { days.partition_point(other => other <= day) }
+pub fn count_through(days: [Int], day: Int) -> Size {
+  proved require is_ascending(days)
+  claim result <= days.size and every at in 0..days.size { (days[at] <= day) == (at < result) }
+
+  days.partition_point(other => other <= day)
+}
 
 // How many of the days are from `first` to `last`, inclusive.
 pub fn count_between(days: [Int], first: Int, last: Int) -> Size {
-  if last < first { 0 } else { count_through(days, last) - count_before(days, first) }
+  proved require is_ascending(days)
+  claim result == within(days, first, last)
+
+  if last < first { return 0 }
+  start = count_before(days, first)
+  end = count_through(days, last)
+  proof count_of_run(days, first, last, start, end)
+  end - start
 }
 
 // How many days from `first` to `last` aren't taken. The widest range has 2^64 days.
 pub fn count_free(taken: [Int], first: Int, last: Int) -> i128 {
+  proved require is_ascending(taken)
+  claim result == free_within(taken, first, last)
+
   if last < first { return 0 }
   i128(last) - i128(first) + 1 - i128(count_between(taken, first, last))
 }
 
-pub fn has(days: [Int], day: Int) -> Bool { days.get(count_before(days, day)) == day }
+pub fn has(days: [Int], day: Int) -> Bool {
+  proved require is_ascending(days)
+  claim result == days.has(day)
+
+  days.get(count_before(days, day)) == day
+}
 
 // The latest day up to and including `day` that isn't taken, or none if they all are.
 pub fn latest_free(taken: [Int], day: Int) -> Int? {
+  proved require is_ascending(taken)
+  claim if result is some(free) { free <= day and not taken.has(free) }
+  claim every other: Int {
+    if other <= day and not taken.has(other) { result is some(free) and other <= free }
+  }
+
   at = count_before(taken, day)
   if taken.get(at) != day { return day }
 
   // Two entries are in the same unbroken run if their days are as far apart as their positions.
   var low = 0, high = at
   while low < high {
+    invariant 0 <= low <= high <= at and taken[high] + (at - high) == day
+    invariant low == 0 or taken[low - 1] + (at - low + 1) != day
+
     middle = low + (high - low) / 2
     if taken[middle] + (at - middle) == day { high = middle } else { low = middle + 1 }
   }
 
+  proof run_is_unbroken(taken, low, at)
   taken[low].checked_sub(1)
 }
 
 // The earliest day from `day` on that isn't taken, or none if they all are.
 pub fn earliest_free(taken: [Int], day: Int) -> Int? {
+  proved require is_ascending(taken)
+  claim if result is some(free) { day <= free and not taken.has(free) }
+  claim every other: Int {
+    if day <= other and not taken.has(other) { result is some(free) and free <= other }
+  }
+
   at = count_before(taken, day)
   if taken.get(at) != day { return day }
 
   var low = at, high = taken.size - 1
   while low < high {
+    invariant at <= low <= high < taken.size and taken[low] - (low - at) == day
+    invariant high == taken.size - 1 or taken[high + 1] - (high + 1 - at) != day
+
     middle = high - (high - low) / 2
     if taken[middle] - (middle - at) == day { low = middle } else { high = middle - 1 }
   }
 
+  proof run_is_unbroken(taken, at, low)
   taken[low].checked_add(1)
 }

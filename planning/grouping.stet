@@ -1,4 +1,5 @@
 // Decides which items are served on which days.
+import ./counting { is_ascending }
 import ./day_list
 import ./window { Window }
 
@@ -8,6 +9,8 @@ import ./window { Window }
 // A window with days to spare takes the latest. Those are the furthest from its start, so it holds
 // them back the least when they slide earlier.
 pub fn members_by_day(windows: [Window], days: [Int]) -> List<List<Size>> {
+  proved require is_ascending(days)
+
   var members = List.filled(days.size, List<Size>())
   for item, window in windows {
     end = day_list.count_through(days, window.last)

@@ -1,4 +1,5 @@
 // Works out how far a visit can slide.
+import ./counting { is_ascending }
 import ./day_list
 import ./window { Window }
 
@@ -9,6 +10,8 @@ pub data Leeway { earliest: Int, latest: Int }
 // The leeway of a visit on `day` that serves the windows at the positions in `members`. The day
 // list `taken` has the unavailable days and those of all the visits.
 pub fn of(day: Int, members: [Size], windows: [Window], taken: [Int]) -> Leeway {
+  proved require is_ascending(taken)
+
   var first = Int.min_value(), last = Int.max_value()
   for item in members {
     first = max(first, windows[item].first)

@@ -1,0 +1,81 @@
+// The terms that claims use for sets of days, and some facts about counting them.
+
+pub spec fn is_ascending(days: [Int]) -> Bool {
+  every j in 0..days.size {
+    every i in 0..j { days[i] < days[j] }
+  }
+}
+
+pub spec fn are_disjoint(days: [Int], others: [Int]) -> Bool {
+  every day in days { not others.has(day) }
+}
+
+// How many of the days are from `first` to `last`, inclusive.
+pub spec fn within(days: [Int], first: Int, last: Int) -> Int {
+  days.count(day => first <= day <= last)
+}
+
+// How many days from `first` to `last` aren't taken, if `taken` has no repeats.
+pub spec fn free_within(taken: [Int], first: Int, last: Int) -> Int {
+  max(last - first + 1, 0) - within(taken, first, last)
+}
+
+// The items that pass a test are counted by where they start and end, if they're all together.
+pub proof fn count_of_run(days: [Int], first: Int, last: Int, start: Int, end: Int) {
+  require 0 <= start <= end <= days.size
+  require every at in 0..days.size { (first <= days[at] <= last) == (start <= at < end) }
+  claim within(days, first, last) == end - start
+
+  if days.size > 0 {
+    size = days.size - 1
+    count_of_run(days[..size], first, last, min(start, size), min(end, size))
+  }
+}
+
+pub proof fn split_within(days: [Int], first: Int, middle: Int, last: Int) {
+  require first - 1 <= middle <= last
+  claim within(days, first, last) == within(days, first, middle) + within(days, middle + 1, last)
+}
+
+pub proof fn count_one_day(days: [Int], day: Int) {
+  require is_ascending(days)
+  claim within(days, day, day) == Int(days.has(day))
+
+  if days.find(day) is some(at) { count_of_run(days, day, day, at, at + 1) }
+}
+
+// Two sets with no day in common can't have more days in a range than the range has.
+pub proof fn disjoint_days_fit(days: [Int], others: [Int], first: Int, last: Int) {
+  require is_ascending(days), is_ascending(others), are_disjoint(days, others)
+  decreases last - first + 1
+  claim within(days, first, last) <= free_within(others, first, last)
+
+  if first <= last {
+    disjoint_days_fit(days, others, first, last - 1)
+    split_within(days, first, last - 1, last)
+    split_within(others, first, last - 1, last)
+    count_one_day(days, last)
+    count_one_day(others, last)
+  }
+}
+
+proof fn days_spread_out(days: [Int], start: Int, end: Int) {
+  require is_ascending(days), 0 <= start <= end < days.size
+  decreases end - start
+  claim days[end] - days[start] >= end - start
+
+  if start < end { days_spread_out(days, start, end - 1) }
+}
+
+// If two days are as far apart as their positions, the list has every day between them.
+pub proof fn run_is_unbroken(days: [Int], start: Int, end: Int) {
+  require is_ascending(days), 0 <= start <= end < days.size
+  require days[end] - days[start] == end - start
+  decreases end - start
+  claim every day in days[start]..=days[end] { days.has(day) }
+
+  if start < end {
+    days_spread_out(days, start, end - 1)
+    run_is_unbroken(days, start, end - 1)
+  }
+}
