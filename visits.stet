@@ -7,7 +7,7 @@
 pub module
 
 import ./planning/choosing
-import ./planning/counting { is_ascending }
+import ./planning/counting { free_within, is_ascending, within }
 import ./planning/day_list
 import ./planning/grouping
 import ./planning/leeway as leeway_module
@@ -50,9 +50,16 @@ pub fn plan(windows: [Window], booked: [Int] = [], unavailable: [Int] = []) -> P
   }
 
   needs = divide_needs(windows, booked_days, closed_days)
-  blocked_days = day_list.of(booked_days + closed_days)
+  blocked_days = day_list.union(booked_days, closed_days)
+  prove every window in needs.added {
+    window.needs <= free_within(blocked_days, window.first, window.last)
+  } by {
+    counting.union_adds_up(blocked_days, booked_days, closed_days, window.first, window.last)
+    counting.disjoint_days_fit(booked_days, closed_days, window.first, window.last)
+  }
+
   added_days = choosing.fewest_days(needs.added, blocked_days)
-  taken_days = day_list.of(blocked_days + added_days)
+  taken_days = day_list.union(blocked_days, added_days)
 
   var visits = visits_on(booked_days, needs.booked, taken_days, is_booked: true)
   visits.append(visits_on(added_days, needs.added, taken_days, is_booked: false))
@@ -74,12 +81,38 @@ pub fn Plan.can_move(self, visit: Visit, day: Int) -> Bool {
 // unserved item needs nothing of either.
 type Needs { booked: List<Window>, added: List<Window>, unserved: List<Unserved> }
 
+spec fn is_divided(
+  window: Window,
+  booked: Window,
+  added: Window,
+  booked_days: [Int],
+  closed_days: [Int],
+) -> Bool {
+  can_serve = free_within(closed_days, window.first, window.last) >= window.needs
+  total = if can_serve { window.needs } else { 0 }
+  booked.first == window.first
+    and booked.last == window.last
+    and added.first == window.first
+    and added.last == window.last
+    and booked.needs == min(total, within(booked_days, window.first, window.last))
+    and added.needs == total - booked.needs
+}
+
 // An item uses booked visits first, since they're paid for and have no leeway to lose.
 fn divide_needs(windows: [Window], booked_days: [Int], closed_days: [Int]) -> Needs {
   proved require is_ascending(booked_days), is_ascending(closed_days)
+  claim result.booked.size == windows.size and result.added.size == windows.size
+  claim every item, window in windows {
+    is_divided(window, result.booked[item], result.added[item], booked_days, closed_days)
+  }
 
   var needs = Needs { booked: [], added: [], unserved: [] }
   for item, window in windows {
+    invariant needs.booked.size == item and needs.added.size == item
+    invariant every done in 0..item {
+      is_divided(windows[done], needs.booked[done], needs.added[done], booked_days, closed_days)
+    }
+
     available = day_list.count_free(closed_days, window.first, window.last)
     can_serve = available >= window.needs
     if not can_serve {

@@ -3,24 +3,52 @@
 // The windows are taken in order of their last days, and one that's short of visits gets the latest
 // free days that it has. No window still to come ends sooner, so a later day is at least as useful
 // to all of them as an earlier one.
-import ./counting { are_disjoint, is_ascending }
+import ./counting { are_disjoint, free_within, is_ascending, within }
 import ./day_list
 import ./window { Window }
 
-// Returns a day list that avoids the day list `blocked`. Each window must have enough free days.
+part choosing_proof
+
+// Whether these days avoid the blocked ones, and give every window as many as it needs.
+pub spec fn serves_all(days: [Int], windows: [Window], blocked: [Int]) -> Bool {
+  is_ascending(days)
+    and are_disjoint(days, blocked)
+    and every window in windows { within(days, window.first, window.last) >= window.needs }
+}
+
+// Returns a day list that avoids the day list `blocked`.
 pub fn fewest_days(windows: [Window], blocked: [Int]) -> List<Int> {
   proved require is_ascending(blocked)
-  claim is_ascending(result) and are_disjoint(result, blocked)
+  proved require every window in windows {
+    window.needs <= free_within(blocked, window.first, window.last)
+  }
+
+  claim serves_all(result, windows, blocked)
+  claim every rival: List<Int> {
+    if serves_all(rival, windows, blocked) { result.size <= rival.size }
+  } by {
+    never_ahead_is_no_larger(result, rival)
+  }
 
   var by_deadline = copy windows
   by_deadline.sort_by_int(window => window.last)
 
   var chosen = List<Int>()
   for at, window in by_deadline {
-    invariant is_ascending(chosen) and are_disjoint(chosen, blocked)
+    invariant serves_all(chosen, by_deadline[..at], blocked)
+    invariant every rival: List<Int> {
+      if serves_all(rival, windows, blocked) { is_never_ahead(chosen, rival) }
+    }
+
     invariant every day in chosen { at > 0 and day <= by_deadline[at - 1].last }
 
+    spec before = chosen
     top_up(edit chosen, window, blocked)
+    prove every other in by_deadline[..at] {
+      within(before, other.first, other.last) <= within(chosen, other.first, other.last)
+    } by {
+      counting.subset_has_fewer(before, chosen, other.first, other.last)
+    }
   }
 
   chosen
@@ -33,7 +61,15 @@ pub fn fewest_days(windows: [Window], blocked: [Int]) -> List<Int> {
 fn top_up(edit chosen: List<Int>, window: Window, blocked: [Int]) {
   proved require is_ascending(chosen), is_ascending(blocked), are_disjoint(chosen, blocked)
   proved require every day in chosen { day <= window.last }
-  claim is_ascending(chosen) and are_disjoint(chosen, blocked)
+  proved require window.needs <= free_within(blocked, window.first, window.last)
+  claim serves_all(chosen, [window], blocked)
+  claim every day in old chosen { chosen.has(day) }
+  claim every rival: List<Int> {
+    if serves_all(rival, [window], blocked) and is_never_ahead(old chosen, rival) {
+      is_never_ahead(chosen, rival)
+    }
+  }
+
   claim every day in chosen { day <= window.last }
 
   var missing = window.needs - day_list.count_between(chosen, window.first, window.last)
@@ -50,14 +86,34 @@ fn top_up(edit chosen: List<Int>, window: Window, blocked: [Int]) {
     }
 
     invariant every day in tail { passed <= day <= window.last and not blocked.has(day) }
+    invariant chosen.is_prefix_of(old chosen)
+    invariant every day in old chosen { chosen.has(day) or tail.has(day) }
+    invariant every at in chosen.size..(old chosen).size { passed <= (old chosen)[at] }
+    invariant tail.size == free_within(blocked, passed, window.last)
+    invariant missing == window.needs - within(chosen, window.first, window.last) - tail.size
+    invariant tail.is_empty() or (missing >= 0 and window.first <= passed)
 
     limit = if tail.last() is some(previous) { previous - 1 } else { window.last }
     day = day_list.latest_free(blocked, limit) else panic("the window has enough free days")
+    proof next_free_day(blocked, window, passed, day)
     if chosen.last() == day { _ = chosen.pop() } else { missing -= 1 }
     tail.push(day)
     spec passed = day
   }
 
   tail.reverse()
+  spec kept = chosen
+  spec moved = tail
   chosen.append(tail)
+  prove within(moved, window.first, window.last) == moved.size
+  prove every rival: List<Int> {
+    if serves_all(rival, [window], blocked) and is_never_ahead(old chosen, rival) {
+      is_never_ahead(chosen, rival)
+    }
+  } by {
+    prove is_never_ahead(kept, rival)
+    if moved.size > 0 {
+      full_tail_is_never_ahead(kept, moved, passed, window, blocked, rival)
+    }
+  }
 }

@@ -79,3 +79,52 @@ pub proof fn run_is_unbroken(days: [Int], start: Int, end: Int) {
     run_is_unbroken(days, start, end - 1)
   }
 }
+
+pub proof fn subset_has_fewer(days: [Int], more: [Int], first: Int, last: Int) {
+  require is_ascending(days), is_ascending(more), every day in days { more.has(day) }
+  decreases last - first + 1
+  claim within(days, first, last) <= within(more, first, last)
+
+  if first <= last {
+    subset_has_fewer(days, more, first, last - 1)
+    split_within(days, first, last - 1, last)
+    split_within(more, first, last - 1, last)
+    count_one_day(days, last)
+    count_one_day(more, last)
+  }
+}
+
+pub proof fn all_taken(taken: [Int], first: Int, last: Int) {
+  require is_ascending(taken), every day in first..=last { taken.has(day) }
+  decreases last - first + 1
+  claim free_within(taken, first, last) == 0
+
+  if first <= last {
+    all_taken(taken, first, last - 1)
+    split_within(taken, first, last - 1, last)
+    count_one_day(taken, last)
+  }
+}
+
+pub spec fn is_union(both: [Int], days: [Int], others: [Int]) -> Bool {
+  (every day in both { days.has(day) or others.has(day) })
+    and (every day in days { both.has(day) })
+    and (every day in others { both.has(day) })
+}
+
+pub proof fn union_adds_up(both: [Int], days: [Int], others: [Int], first: Int, last: Int) {
+  require is_ascending(both), is_ascending(days), is_ascending(others)
+  require is_union(both, days, others), are_disjoint(days, others)
+  decreases last - first + 1
+  claim within(both, first, last) == within(days, first, last) + within(others, first, last)
+
+  if first <= last {
+    union_adds_up(both, days, others, first, last - 1)
+    split_within(both, first, last - 1, last)
+    split_within(days, first, last - 1, last)
+    split_within(others, first, last - 1, last)
+    count_one_day(both, last)
+    count_one_day(days, last)
+    count_one_day(others, last)
+  }
+}

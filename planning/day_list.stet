@@ -1,6 +1,6 @@
 // Sets of days, kept as lists in ascending order with no repeats. Every question is answered by
 // binary search, so neither a wide window nor a long closure is ever walked a day at a time.
-import ./counting { count_of_run, free_within, is_ascending, run_is_unbroken, within }
+import ./counting { count_of_run, free_within, is_ascending, is_union, run_is_unbroken, within }
 
 // Puts days in ascending order, and drops the repeats.
 pub fn of(days: [Int]) -> List<Int> {
@@ -11,6 +11,12 @@ pub fn of(days: [Int]) -> List<Int> {
   var ascending = days.sorted()
   ascending.dedup()
   ascending
+}
+
+pub fn union(days: [Int], others: [Int]) -> List<Int> {
+  claim is_ascending(result) and is_union(result, days, others)
+
+  of(days + others)
 }
 
 // How many of the days are earlier than `day`.

@@ -1,0 +1,87 @@
+// Why no set of days is smaller than the chosen one: by any date, a rival that serves the same
+// windows has made at least as many visits.
+part of choosing
+
+spec fn made_by(days: [Int], date: Int) -> Int { days.count(day => day <= date) }
+
+spec fn is_never_ahead(days: [Int], rival: [Int]) -> Bool {
+  every date: Int { made_by(days, date) <= made_by(rival, date) }
+}
+
+proof fn never_ahead_is_no_larger(days: [Int], rival: [Int]) {
+  require every day in days { day <= Int.max_value() }
+  claim if is_never_ahead(days, rival) { days.size <= rival.size }
+
+  prove made_by(days, Int.max_value()) == days.size
+  prove made_by(rival, Int.max_value()) <= rival.size
+}
+
+proof fn split_made_by(days: [Int], earlier: Int, later: Int) {
+  require earlier <= later
+  claim made_by(days, later) == made_by(days, earlier) + within(days, earlier + 1, later)
+}
+
+// Going back from `passed` to the next free day finds one more, and skips none of the window's.
+proof fn next_free_day(blocked: [Int], window: Window, passed: Int, day: Int) {
+  require is_ascending(blocked), day < passed <= window.last + 1, not blocked.has(day)
+  require every other in day + 1..passed { blocked.has(other) }
+
+  spec found = free_within(blocked, passed, window.last)
+  claim free_within(blocked, day, window.last) == found + 1
+  claim if day < window.first <= passed { free_within(blocked, window.first, window.last) == found }
+
+  counting.count_one_day(blocked, day)
+  counting.all_taken(blocked, day + 1, passed - 1)
+  counting.split_within(blocked, day, day, passed - 1)
+  counting.split_within(blocked, day, passed - 1, window.last)
+  if day < window.first <= passed {
+    counting.all_taken(blocked, window.first, passed - 1)
+    counting.split_within(blocked, window.first, passed - 1, window.last)
+  }
+}
+
+// Say that `tail` is every free day from `passed` to the window's end, and with `kept` gives the
+// window just what it needs. A rival has as many visits in the window, and can't have more of them
+// after the date than `tail` does, so it has made at least as many by then.
+proof fn full_tail_is_never_ahead(
+  kept: [Int],
+  tail: [Int],
+  passed: Int,
+  window: Window,
+  blocked: [Int],
+  rival: [Int],
+) {
+  spec first = window.first
+  spec last = window.last
+
+  require is_ascending(blocked), serves_all(rival, [window], blocked)
+  require first <= passed <= last
+  require every day in kept { day < passed }
+  require is_never_ahead(kept, rival), every day in kept { Int.min_value() <= day }
+  require is_ascending(tail), are_disjoint(tail, blocked)
+  require every day in tail { passed <= day <= last }
+  require tail.size == free_within(blocked, passed, last)
+  require within(kept, first, last) + tail.size == window.needs
+
+  claim is_never_ahead(kept + tail, rival)
+
+  prove made_by(kept, first - 1) <= made_by(rival, first - 1)
+  prove made_by(kept, last) == kept.size
+  split_made_by(kept, first - 1, last)
+  prove every date: Int {
+    if date < passed { made_by(tail, date) == 0 }
+  }
+
+  prove every date: Int {
+    if passed <= date { kept.size + made_by(tail, date) <= made_by(rival, date) }
+  } by {
+    cut = min(date, last)
+    prove made_by(tail, date) == within(tail, passed, cut)
+    split_made_by(rival, first - 1, cut)
+    split_made_by(rival, cut, date)
+    counting.split_within(rival, first, cut, last)
+    counting.split_within(blocked, passed, cut, last)
+    counting.disjoint_days_fit(tail, blocked, passed, cut)
+    counting.disjoint_days_fit(rival, blocked, cut + 1, last)
+  }
+}
