@@ -13,6 +13,8 @@ import ./planning/grouping
 import ./planning/leeway as leeway_module
 import ./planning/window as window_module
 
+part rules, planning/plan_proof
+
 pub type Window = window_module.Window
 pub type Leeway = leeway_module.Leeway
 
@@ -43,10 +45,33 @@ BookedOnUnavailableDay is Shown {
 // any order, and a day that's repeated counts once.
 pub fn plan(windows: [Window], booked: [Int] = [], unavailable: [Int] = []) -> Plan
     fails BookedOnUnavailableDay {
+  claim fails == any day in booked { unavailable.has(day) }
+  claim if succeeds { has_one_visit_a_day(result.visits) }
+  claim if succeeds { keeps_bookings(result.visits, booked) }
+  claim if succeeds {
+    every visit in result.visits { not unavailable.has(visit.day) }
+  }
+
+  claim if succeeds {
+    every visit in result.visits { suits_members(visit, windows) }
+  }
+
+  claim if succeeds {
+    every item, window in windows {
+      visits_received(result.visits, item) == visits_due(window, unavailable)
+    }
+  }
+
   booked_days = day_list.of(booked)
   closed_days = day_list.of(unavailable)
   if booked_days.first_where(day => day_list.has(closed_days, day)) is some(clash) {
     fail BookedOnUnavailableDay { day: clash }
+  }
+
+  prove every window in windows {
+    free_within(closed_days, window.first, window.last) == available_days(window, unavailable)
+  } by {
+    free_days_are_available(closed_days, unavailable, window.first, window.last)
   }
 
   needs = divide_needs(windows, booked_days, closed_days)
@@ -130,9 +155,27 @@ fn divide_needs(windows: [Window], booked_days: [Int], closed_days: [Int]) -> Ne
 
 fn visits_on(days: [Int], windows: [Window], taken_days: [Int], is_booked: Bool) -> List<Visit> {
   proved require is_ascending(days), is_ascending(taken_days)
+  proved require every window in windows { window.needs <= within(days, window.first, window.last) }
+  claim result.size == days.size
+  claim every at, visit in result {
+    visit.day == days[at] and visit.is_booked == is_booked and suits_members(visit, windows)
+  }
+
+  claim every item, window in windows { visits_received(result, item) == window.needs }
 
   var visits = List<Visit>()
-  for at, members in take grouping.members_by_day(windows, days) {
+  groups = grouping.members_by_day(windows, days)
+  spec all_groups = groups
+  for at, members in take groups {
+    invariant visits.size == at
+    invariant every done, visit in visits {
+      visit.day == days[done] and visit.is_booked == is_booked and visit.members == all_groups[done]
+    }
+
+    invariant every item in 0..windows.size {
+      visits_received(visits, item) == all_groups[..at].count(group => group.has(item))
+    }
+
     day = days[at]
     leeway = if is_booked {
       Leeway { earliest: day, latest: day }

@@ -1,21 +1,77 @@
 // Decides which items are served on which days.
-import ./counting { is_ascending }
+import ./counting { is_ascending, within }
 import ./day_list
 import ./window { Window }
 
-// Returns, for each day in the day list, the positions of the windows that it serves. Each window
-// must have as many of the days as it needs.
+// Whether these are positions below `limit`, in ascending order, of windows that have the day.
+pub spec fn are_inside(items: [Size], day: Int, windows: [Window], limit: Int) -> Bool {
+  limit <= windows.size
+    and (every item in items {
+      item < limit and windows[item].first <= day <= windows[item].last
+    })
+    and every j in 0..items.size {
+      every i in 0..j { items[i] < items[j] }
+    }
+}
+
+// Returns, for each day in the day list, the positions of the windows that it serves.
 //
 // A window with days to spare takes the latest. Those are the furthest from its start, so it holds
 // them back the least when they slide earlier.
 pub fn members_by_day(windows: [Window], days: [Int]) -> List<List<Size>> {
   proved require is_ascending(days)
+  proved require every window in windows { window.needs <= within(days, window.first, window.last) }
+  claim result.size == days.size
+  claim every at, day in days { are_inside(result[at], day, windows, windows.size) }
+  claim every item, window in windows { result.count(group => group.has(item)) == window.needs }
 
   var members = List.filled(days.size, List<Size>())
   for item, window in windows {
+    invariant members.size == days.size
+    invariant every at, day in days { are_inside(members[at], day, windows, item) }
+    invariant every done in 0..item {
+      members.count(group => group.has(done)) == windows[done].needs
+    }
+
     end = day_list.count_through(days, window.last)
-    for at in end - window.needs..end { members[at].push(item) }
+    proof if window.needs > 0 {
+      counting.count_of_run(
+        days,
+        window.first,
+        window.last,
+        day_list.count_before(days, window.first),
+        end,
+      )
+    }
+
+    join(edit members, item, end - window.needs, end)
   }
 
   members
+}
+
+// Adds a new item to each of the groups from `start` up to `end`.
+fn join(edit groups: [List<Size>], item: Size, start: Size, end: Size) {
+  proved require start <= end <= groups.size, every group in groups { not group.has(item) }
+  claim every at, before in old groups {
+    groups[at] == if start <= at < end { before + [item] } else { before }
+  }
+
+  claim groups.count(group => group.has(item)) == end - start
+  claim every other in 0..item {
+    groups.count(group => group.has(other)) == (old groups).count(group => group.has(other))
+  }
+
+  for next in start..end {
+    invariant every at, before in old groups {
+      groups[at] == if start <= at < next { before + [item] } else { before }
+    }
+
+    invariant groups.count(group => group.has(item)) == next - start
+    invariant every other in 0..item {
+      groups.count(group => group.has(other)) == (old groups).count(group => group.has(other))
+    }
+
+    groups[next].push(item)
+  }
 }

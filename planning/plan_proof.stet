@@ -1,0 +1,17 @@
+// Lemmas that carry facts about day lists over to the caller's own lists.
+part of visits
+
+proof fn free_days_are_available(closed_days: [Int], unavailable: [Int], first: Int, last: Int) {
+  require is_ascending(closed_days)
+  require every day in closed_days { unavailable.has(day) }
+  require every day in unavailable { closed_days.has(day) }
+  decreases last - first + 1
+  claim free_within(closed_days, first, last)
+    == range_list(first, last + 1).count(day => not unavailable.has(day))
+
+  if first <= last {
+    free_days_are_available(closed_days, unavailable, first, last - 1)
+    counting.split_within(closed_days, first, last - 1, last)
+    counting.count_one_day(closed_days, last)
+  }
+}

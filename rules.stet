@@ -1,0 +1,38 @@
+// The words in which `plan` states its guarantees. They're defined from the caller's own lists, and
+// use none of the planner's code.
+part of visits
+
+pub spec fn is_inside(day: Int, window: Window) -> Bool { window.first <= day <= window.last }
+
+pub spec fn available_days(window: Window, unavailable: [Int]) -> Int {
+  range_list(window.first, window.last + 1).count(day => not unavailable.has(day))
+}
+
+// All that the item needs if its window has enough available days, and otherwise none.
+pub spec fn visits_due(window: Window, unavailable: [Int]) -> Int {
+  if available_days(window, unavailable) >= window.needs { window.needs } else { 0 }
+}
+
+pub spec fn has_one_visit_a_day(visits: [Visit]) -> Bool {
+  every j in 0..visits.size {
+    every i in 0..j { visits[i].day < visits[j].day }
+  }
+}
+
+pub spec fn keeps_bookings(visits: [Visit], booked: [Int]) -> Bool {
+  (every day in booked {
+    any visit in visits { visit.day == day }
+  }) and every visit in visits { visit.is_booked == booked.has(visit.day) }
+}
+
+// The visit names each member once, in order, and is inside each one's window.
+pub spec fn suits_members(visit: Visit, windows: [Window]) -> Bool {
+  (every item in visit.members { item < windows.size and is_inside(visit.day, windows[item]) })
+    and every j in 0..visit.members.size {
+      every i in 0..j { visit.members[i] < visit.members[j] }
+    }
+}
+
+pub spec fn visits_received(visits: [Visit], item: Int) -> Int {
+  visits.count(visit => visit.members.has(item))
+}
