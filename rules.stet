@@ -36,3 +36,30 @@ pub spec fn suits_members(visit: Visit, windows: [Window]) -> Bool {
 pub spec fn visits_received(visits: [Visit], item: Int) -> Int {
   visits.count(visit => visit.members.has(item))
 }
+
+// The list names, once and in order, just the items whose windows have too few available days.
+pub spec fn names_unserved(unserved: [Unserved], windows: [Window], unavailable: [Int]) -> Bool {
+  (every entry in unserved {
+    entry.item < windows.size
+      and entry.available_days == available_days(windows[entry.item], unavailable)
+      and entry.available_days < windows[entry.item].needs
+  })
+    and (every item, window in windows {
+      available_days(window, unavailable) >= window.needs
+        or any entry in unserved { entry.item == item }
+    })
+    and every j in 0..unserved.size {
+      every i in 0..j { unserved[i].item < unserved[j].item }
+    }
+}
+
+// Whether visits on the `extra` days, listed in order, would also do: none is unavailable or booked
+// already, and with the booked ones they give every item the visits that it's due.
+pub spec fn would_do(extra: [Int], windows: [Window], booked: [Int], unavailable: [Int]) -> Bool {
+  is_ascending(extra)
+    and (every day in extra { not unavailable.has(day) and not booked.has(day) })
+    and every window in windows {
+      range_list(window.first, window.last + 1).count(day => booked.has(day) or extra.has(day))
+        >= visits_due(window, unavailable)
+    }
+}

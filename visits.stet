@@ -62,6 +62,17 @@ pub fn plan(windows: [Window], booked: [Int] = [], unavailable: [Int] = []) -> P
     }
   }
 
+  claim if succeeds { names_unserved(result.unserved, windows, unavailable) }
+  claim if succeeds {
+    result.added_count() == result.visits.count(visit => not booked.has(visit.day))
+  }
+
+  claim if succeeds {
+    every extra: List<Int> {
+      if would_do(extra, windows, booked, unavailable) { result.added_count() <= extra.size }
+    }
+  }
+
   booked_days = day_list.of(booked)
   closed_days = day_list.of(unavailable)
   if booked_days.first_where(day => day_list.has(closed_days, day)) is some(clash) {
@@ -84,6 +95,18 @@ pub fn plan(windows: [Window], booked: [Int] = [], unavailable: [Int] = []) -> P
   }
 
   added_days = choosing.fewest_days(needs.added, blocked_days)
+  prove every extra: List<Int> {
+    if would_do(extra, windows, booked, unavailable) { added_days.size <= extra.size }
+  } by {
+    prove every window in needs.added {
+      within(extra, window.first, window.last) >= window.needs
+    } by {
+      visit_days_add_up(booked_days, booked, extra, window.first, window.last)
+    }
+
+    prove choosing.serves_all(extra, needs.added, blocked_days)
+  }
+
   taken_days = day_list.union(blocked_days, added_days)
 
   var visits = visits_on(booked_days, needs.booked, taken_days, is_booked: true)
@@ -123,6 +146,29 @@ spec fn is_divided(
     and added.needs == total - booked.needs
 }
 
+// The same as `names_unserved`, of the first `limit` windows and a day list.
+spec fn lists_short_windows(
+  unserved: [Unserved],
+  windows: [Window],
+  closed_days: [Int],
+  limit: Int,
+) -> Bool {
+  limit <= windows.size
+    and (every entry in unserved {
+      entry.item < limit
+        and entry.available_days
+          == free_within(closed_days, windows[entry.item].first, windows[entry.item].last)
+        and entry.available_days < windows[entry.item].needs
+    })
+    and (every item in 0..limit {
+      free_within(closed_days, windows[item].first, windows[item].last) >= windows[item].needs
+        or any entry in unserved { entry.item == item }
+    })
+    and every j in 0..unserved.size {
+      every i in 0..j { unserved[i].item < unserved[j].item }
+    }
+}
+
 // An item uses booked visits first, since they're paid for and have no leeway to lose.
 fn divide_needs(windows: [Window], booked_days: [Int], closed_days: [Int]) -> Needs {
   proved require is_ascending(booked_days), is_ascending(closed_days)
@@ -131,9 +177,12 @@ fn divide_needs(windows: [Window], booked_days: [Int], closed_days: [Int]) -> Ne
     is_divided(window, result.booked[item], result.added[item], booked_days, closed_days)
   }
 
+  claim lists_short_windows(result.unserved, windows, closed_days, windows.size)
+
   var needs = Needs { booked: [], added: [], unserved: [] }
   for item, window in windows {
     invariant needs.booked.size == item and needs.added.size == item
+    invariant lists_short_windows(needs.unserved, windows, closed_days, item)
     invariant every done in 0..item {
       is_divided(windows[done], needs.booked[done], needs.added[done], booked_days, closed_days)
     }
