@@ -63,3 +63,18 @@ pub spec fn would_do(extra: [Int], windows: [Window], booked: [Int], unavailable
         >= visits_due(window, unavailable)
     }
 }
+
+// Whether a visit could be on `day` without harm, while the others stay where they are.
+pub spec fn could_be_on(
+  day: Int,
+  visit: Visit,
+  visits: [Visit],
+  windows: [Window],
+  unavailable: [Int],
+) -> Bool {
+  day == visit.day
+    or (not visit.is_booked
+      and not unavailable.has(day)
+      and (every other in visits { other.day != day })
+      and every item in visit.members { item < windows.size and is_inside(day, windows[item]) })
+}

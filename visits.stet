@@ -73,6 +73,25 @@ pub fn plan(windows: [Window], booked: [Int] = [], unavailable: [Int] = []) -> P
     }
   }
 
+  // A leeway's ends are the first and last days that its visit could be on, and `can_move` allows
+  // exactly those days.
+  claim if succeeds {
+    every visit in result.visits {
+      could_be_on(visit.leeway.earliest, visit, result.visits, windows, unavailable)
+        and could_be_on(visit.leeway.latest, visit, result.visits, windows, unavailable)
+    }
+  }
+
+  claim if succeeds {
+    every visit in result.visits {
+      every day: Int {
+        is_harmless = could_be_on(day, visit, result.visits, windows, unavailable)
+        result.can_move(visit, day) == is_harmless
+          and if is_harmless { visit.leeway.earliest <= day <= visit.leeway.latest }
+      }
+    }
+  }
+
   booked_days = day_list.of(booked)
   closed_days = day_list.of(unavailable)
   if booked_days.first_where(day => day_list.has(closed_days, day)) is some(clash) {
@@ -111,7 +130,22 @@ pub fn plan(windows: [Window], booked: [Int] = [], unavailable: [Int] = []) -> P
 
   var visits = visits_on(booked_days, needs.booked, taken_days, is_booked: true)
   visits.append(visits_on(added_days, needs.added, taken_days, is_booked: false))
+  prove every at, day in added_days { visits[booked_days.size + at].day == day }
+  prove every at, day in booked_days { visits[at].day == day }
   visits.sort_by_int(visit => visit.day)
+  prove every day in added_days {
+    any visit in visits { visit.day == day }
+  }
+
+  prove every day in booked_days {
+    any visit in visits { visit.day == day }
+  }
+
+  prove every visit in visits { has_exact_leeway(visit, windows, taken_days) }
+  prove every day: Int {
+    taken_days.has(day) == (unavailable.has(day) or any visit in visits { visit.day == day })
+  }
+
   Plan { visits, unserved: needs.unserved, taken_days }
 }
 
@@ -202,6 +236,14 @@ fn divide_needs(windows: [Window], booked_days: [Int], closed_days: [Int]) -> Ne
   needs
 }
 
+spec fn has_exact_leeway(visit: Visit, windows: [Window], taken_days: [Int]) -> Bool {
+  if visit.is_booked {
+    return visit.leeway.earliest == visit.day and visit.leeway.latest == visit.day
+  }
+
+  leeway_module.is_exact(visit.leeway, visit.day, visit.members, windows, taken_days)
+}
+
 fn visits_on(days: [Int], windows: [Window], taken_days: [Int], is_booked: Bool) -> List<Visit> {
   proved require is_ascending(days), is_ascending(taken_days)
   proved require every window in windows { window.needs <= within(days, window.first, window.last) }
@@ -210,6 +252,7 @@ fn visits_on(days: [Int], windows: [Window], taken_days: [Int], is_booked: Bool)
     visit.day == days[at] and visit.is_booked == is_booked and suits_members(visit, windows)
   }
 
+  claim every visit in result { has_exact_leeway(visit, windows, taken_days) }
   claim every item, window in windows { visits_received(result, item) == window.needs }
 
   var visits = List<Visit>()
@@ -217,6 +260,7 @@ fn visits_on(days: [Int], windows: [Window], taken_days: [Int], is_booked: Bool)
   spec all_groups = groups
   for at, members in take groups {
     invariant visits.size == at
+    invariant every visit in visits { has_exact_leeway(visit, windows, taken_days) }
     invariant every done, visit in visits {
       visit.day == days[done] and visit.is_booked == is_booked and visit.members == all_groups[done]
     }

@@ -7,13 +7,45 @@ import ./window { Window }
 // can really have, but a day between them may be unavailable or have another visit.
 pub data Leeway { earliest: Int, latest: Int }
 
+pub spec fn suits_all(day: Int, members: [Size], windows: [Window]) -> Bool {
+  every item in members {
+    item < windows.size and windows[item].first <= day <= windows[item].last
+  }
+}
+
+// Whether the leeway's ends are the first and last of `day` and the free days that suit the
+// members.
+pub spec fn is_exact(
+  leeway: Leeway,
+  day: Int,
+  members: [Size],
+  windows: [Window],
+  taken: [Int],
+) -> Bool {
+  leeway.earliest <= day <= leeway.latest
+    and suits_all(leeway.earliest, members, windows)
+    and suits_all(leeway.latest, members, windows)
+    and (leeway.earliest == day or not taken.has(leeway.earliest))
+    and (leeway.latest == day or not taken.has(leeway.latest))
+    and every other: Int {
+      if suits_all(other, members, windows) and not taken.has(other) {
+        leeway.earliest <= other <= leeway.latest
+      }
+    }
+}
+
 // The leeway of a visit on `day` that serves the windows at the positions in `members`. The day
 // list `taken` has the unavailable days and those of all the visits.
 pub fn of(day: Int, members: [Size], windows: [Window], taken: [Int]) -> Leeway {
-  proved require is_ascending(taken)
+  proved require is_ascending(taken), suits_all(day, members, windows)
+  claim is_exact(result, day, members, windows, taken)
 
   var first = Int.min_value(), last = Int.max_value()
-  for item in members {
+  for at, item in members {
+    invariant every other: Int {
+      suits_all(other, members[..at], windows) == (first <= other <= last)
+    }
+
     first = max(first, windows[item].first)
     last = min(last, windows[item].last)
   }
