@@ -6,6 +6,8 @@
 
 pub module
 
+must not panic
+
 import ./planning/choosing
 import ./planning/counting { free_within, is_ascending, within }
 import ./planning/day_list
@@ -45,6 +47,7 @@ BookedOnUnavailableDay is Shown {
 // any order, and a day that's repeated counts once.
 pub fn plan(windows: [Window], booked: [Int] = [], unavailable: [Int] = []) -> Plan
     fails BookedOnUnavailableDay {
+  claim terminates
   claim fails == any day in booked { unavailable.has(day) }
   claim if succeeds { has_one_visit_a_day(result.visits) }
   claim if succeeds { keeps_bookings(result.visits, booked) }

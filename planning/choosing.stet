@@ -78,6 +78,7 @@ fn top_up(edit chosen: List<Int>, window: Window, blocked: [Int]) {
   // The search has passed every day from `passed` to the window's end.
   spec var passed = window.last + 1
   while missing > 0 {
+    decreases passed - window.first
     invariant passed == if tail.is_empty() { window.last + 1 } else { tail[tail.size - 1] }
     invariant is_ascending(chosen) and are_disjoint(chosen, blocked)
     invariant every day in chosen { day < passed }
@@ -93,6 +94,7 @@ fn top_up(edit chosen: List<Int>, window: Window, blocked: [Int]) {
     invariant missing == window.needs - within(chosen, window.first, window.last) - tail.size
     invariant tail.is_empty() or (missing >= 0 and window.first <= passed)
 
+    proof free_day_remains(blocked, window, passed)
     limit = if tail.last() is some(previous) { previous - 1 } else { window.last }
     day = day_list.latest_free(blocked, limit) else panic("the window has enough free days")
     proof next_free_day(blocked, window, passed, day)

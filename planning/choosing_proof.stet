@@ -21,6 +21,18 @@ proof fn split_made_by(days: [Int], earlier: Int, later: Int) {
   claim made_by(days, later) == made_by(days, earlier) + within(days, earlier + 1, later)
 }
 
+proof fn free_day_remains(blocked: [Int], window: Window, passed: Int) {
+  require is_ascending(blocked), window.first <= passed <= window.last + 1
+  require free_within(blocked, passed, window.last)
+    < free_within(blocked, window.first, window.last)
+  claim any day in window.first..passed { not blocked.has(day) }
+
+  counting.split_within(blocked, window.first, passed - 1, window.last)
+  if every day in window.first..passed { blocked.has(day) } {
+    counting.all_taken(blocked, window.first, passed - 1)
+  }
+}
+
 // Going back from `passed` to the next free day finds one more, and skips none of the window's.
 proof fn next_free_day(blocked: [Int], window: Window, passed: Int, day: Int) {
   require is_ascending(blocked), day < passed <= window.last + 1, not blocked.has(day)

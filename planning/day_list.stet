@@ -51,6 +51,7 @@ pub fn count_between(days: [Int], first: Int, last: Int) -> Size {
 pub fn count_free(taken: [Int], first: Int, last: Int) -> i128 {
   proved require is_ascending(taken)
   claim result == free_within(taken, first, last)
+  claim result >= 0 by { counting.disjoint_days_fit([], taken, first, last) }
 
   if last < first { return 0 }
   i128(last) - i128(first) + 1 - i128(count_between(taken, first, last))
