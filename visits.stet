@@ -13,19 +13,18 @@ import ./planning/counting { free_within, is_ascending, within }
 import ./planning/day_list
 import ./planning/grouping
 import ./planning/leeway as leeway_module
+import ./planning/needs as needs_module
 import ./planning/window as window_module
 
 part rules, planning/plan_proof
 
 pub type Window = window_module.Window
 pub type Leeway = leeway_module.Leeway
+pub type Unserved = needs_module.Unserved
 
 // `members` has the items that the visit serves, in ascending order. Only a booked visit can have
 // none. A booked visit's leeway is just its own day.
 pub data Visit { day: Int, is_booked: Bool, members: List<Size>, leeway: Leeway }
-
-// An item whose window has fewer available days than the visits that it needs.
-pub data Unserved { item: Size, available_days: Size }
 
 // The visits, booked and added, are in order of their days, and the unserved items are in the order
 // that they were given.
@@ -49,6 +48,8 @@ pub fn plan(windows: [Window], booked: [Int] = [], unavailable: [Int] = []) -> P
     fails BookedOnUnavailableDay {
   claim terminates
   claim fails == any day in booked { unavailable.has(day) }
+
+  // Visits fall only where they may, and each item gets what it's due. rules.stet has the terms.
   claim if succeeds { has_one_visit_a_day(result.visits) }
   claim if succeeds { keeps_bookings(result.visits, booked) }
   claim if succeeds {
@@ -66,6 +67,8 @@ pub fn plan(windows: [Window], booked: [Int] = [], unavailable: [Int] = []) -> P
   }
 
   claim if succeeds { names_unserved(result.unserved, windows, unavailable) }
+
+  // No other choice of days adds fewer visits.
   claim if succeeds {
     result.added_count() == result.visits.count(visit => not booked.has(visit.day))
   }
@@ -107,7 +110,7 @@ pub fn plan(windows: [Window], booked: [Int] = [], unavailable: [Int] = []) -> P
     free_days_are_available(closed_days, unavailable, window.first, window.last)
   }
 
-  needs = divide_needs(windows, booked_days, closed_days)
+  needs = needs_module.divide(windows, booked_days, closed_days)
   blocked_days = day_list.union(booked_days, closed_days)
   prove every window in needs.added {
     window.needs <= free_within(blocked_days, window.first, window.last)
@@ -162,91 +165,7 @@ pub fn Plan.can_move(self, visit: Visit, day: Int) -> Bool {
     or (visit.leeway.earliest <= day <= visit.leeway.latest and not day_list.has(@taken_days, day))
 }
 
-// Each item's window twice: with what it needs of the booked visits, and of the added ones. An
-// unserved item needs nothing of either.
-type Needs { booked: List<Window>, added: List<Window>, unserved: List<Unserved> }
-
-spec fn is_divided(
-  window: Window,
-  booked: Window,
-  added: Window,
-  booked_days: [Int],
-  closed_days: [Int],
-) -> Bool {
-  can_serve = free_within(closed_days, window.first, window.last) >= window.needs
-  total = if can_serve { window.needs } else { 0 }
-  booked.first == window.first
-    and booked.last == window.last
-    and added.first == window.first
-    and added.last == window.last
-    and booked.needs == min(total, within(booked_days, window.first, window.last))
-    and added.needs == total - booked.needs
-}
-
-// The same as `names_unserved`, of the first `limit` windows and a day list.
-spec fn lists_short_windows(
-  unserved: [Unserved],
-  windows: [Window],
-  closed_days: [Int],
-  limit: Int,
-) -> Bool {
-  limit <= windows.size
-    and (every entry in unserved {
-      entry.item < limit
-        and entry.available_days
-          == free_within(closed_days, windows[entry.item].first, windows[entry.item].last)
-        and entry.available_days < windows[entry.item].needs
-    })
-    and (every item in 0..limit {
-      free_within(closed_days, windows[item].first, windows[item].last) >= windows[item].needs
-        or any entry in unserved { entry.item == item }
-    })
-    and every j in 0..unserved.size {
-      every i in 0..j { unserved[i].item < unserved[j].item }
-    }
-}
-
-// An item uses booked visits first, since they're paid for and have no leeway to lose.
-fn divide_needs(windows: [Window], booked_days: [Int], closed_days: [Int]) -> Needs {
-  proved require is_ascending(booked_days), is_ascending(closed_days)
-  claim result.booked.size == windows.size and result.added.size == windows.size
-  claim every item, window in windows {
-    is_divided(window, result.booked[item], result.added[item], booked_days, closed_days)
-  }
-
-  claim lists_short_windows(result.unserved, windows, closed_days, windows.size)
-
-  var needs = Needs { booked: [], added: [], unserved: [] }
-  for item, window in windows {
-    invariant needs.booked.size == item and needs.added.size == item
-    invariant lists_short_windows(needs.unserved, windows, closed_days, item)
-    invariant every done in 0..item {
-      is_divided(windows[done], needs.booked[done], needs.added[done], booked_days, closed_days)
-    }
-
-    available = day_list.count_free(closed_days, window.first, window.last)
-    can_serve = available >= window.needs
-    if not can_serve {
-      needs.unserved.push(Unserved { item, available_days: Size(available) })
-    }
-
-    total = if can_serve { window.needs } else { 0 }
-    from_booked = min(total, day_list.count_between(booked_days, window.first, window.last))
-    needs.booked.push(Window { ..window, needs: from_booked })
-    needs.added.push(Window { ..window, needs: total - from_booked })
-  }
-
-  needs
-}
-
-spec fn has_exact_leeway(visit: Visit, windows: [Window], taken_days: [Int]) -> Bool {
-  if visit.is_booked {
-    return visit.leeway.earliest == visit.day and visit.leeway.latest == visit.day
-  }
-
-  leeway_module.is_exact(visit.leeway, visit.day, visit.members, windows, taken_days)
-}
-
+// Makes a visit for each of the days, and gives each window as many of them as it needs.
 fn visits_on(days: [Int], windows: [Window], taken_days: [Int], is_booked: Bool) -> List<Visit> {
   proved require is_ascending(days), is_ascending(taken_days)
   proved require every window in windows { window.needs <= within(days, window.first, window.last) }

@@ -31,3 +31,11 @@ proof fn visit_days_add_up(booked_days: [Int], booked: [Int], extra: [Int], firs
     counting.count_one_day(extra, last)
   }
 }
+
+spec fn has_exact_leeway(visit: Visit, windows: [Window], taken_days: [Int]) -> Bool {
+  if visit.is_booked {
+    return visit.leeway.earliest == visit.day and visit.leeway.latest == visit.day
+  }
+
+  leeway_module.is_exact(visit.leeway, visit.day, visit.members, windows, taken_days)
+}
