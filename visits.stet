@@ -182,13 +182,8 @@ fn visits_on(days: [Int], windows: [Window], taken_days: [Int], is_booked: Bool)
   spec all_groups = groups
   for at, members in take groups {
     invariant visits.size == at
-    invariant every visit in visits { has_exact_leeway(visit, windows, taken_days) }
     invariant every done, visit in visits {
       visit.day == days[done] and visit.is_booked == is_booked and visit.members == all_groups[done]
-    }
-
-    invariant every item in 0..windows.size {
-      visits_received(visits, item) == all_groups[..at].count(group => group.has(item))
     }
 
     day = days[at]

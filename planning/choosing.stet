@@ -40,6 +40,7 @@ pub fn fewest_days(windows: [Window], blocked: [Int]) -> List<Int> {
       if serves_all(rival, windows, blocked) { is_never_ahead(chosen, rival) }
     }
 
+    // Taking the windows by deadline is what keeps every chosen day from being after this one.
     invariant every day in chosen { at > 0 and day <= by_deadline[at - 1].last }
 
     spec before = chosen

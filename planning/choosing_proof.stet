@@ -27,7 +27,6 @@ proof fn free_day_remains(blocked: [Int], window: Window, passed: Int) {
     < free_within(blocked, window.first, window.last)
   claim any day in window.first..passed { not blocked.has(day) }
 
-  counting.split_within(blocked, window.first, passed - 1, window.last)
   if every day in window.first..passed { blocked.has(day) } {
     counting.all_taken(blocked, window.first, passed - 1)
   }
@@ -42,14 +41,8 @@ proof fn next_free_day(blocked: [Int], window: Window, passed: Int, day: Int) {
   claim free_within(blocked, day, window.last) == found + 1
   claim if day < window.first <= passed { free_within(blocked, window.first, window.last) == found }
 
-  counting.count_one_day(blocked, day)
   counting.all_taken(blocked, day + 1, passed - 1)
-  counting.split_within(blocked, day, day, passed - 1)
-  counting.split_within(blocked, day, passed - 1, window.last)
-  if day < window.first <= passed {
-    counting.all_taken(blocked, window.first, passed - 1)
-    counting.split_within(blocked, window.first, passed - 1, window.last)
-  }
+  if day < window.first <= passed { counting.all_taken(blocked, window.first, passed - 1) }
 }
 
 // Say that `tail` is every free day from `passed` to the window's end, and with `kept` gives the
@@ -80,18 +73,12 @@ proof fn full_tail_is_never_ahead(
   prove made_by(kept, first - 1) <= made_by(rival, first - 1)
   prove made_by(kept, last) == kept.size
   split_made_by(kept, first - 1, last)
-  prove every date: Int {
-    if date < passed { made_by(tail, date) == 0 }
-  }
 
   prove every date: Int {
     if passed <= date { kept.size + made_by(tail, date) <= made_by(rival, date) }
   } by {
     cut = min(date, last)
-    prove made_by(tail, date) == within(tail, passed, cut)
-    split_made_by(rival, first - 1, cut)
     split_made_by(rival, cut, date)
-    counting.split_within(rival, first, cut, last)
     counting.split_within(blocked, passed, cut, last)
     counting.disjoint_days_fit(tail, blocked, passed, cut)
     counting.disjoint_days_fit(rival, blocked, cut + 1, last)

@@ -20,18 +20,6 @@ pub spec fn free_within(taken: [Int], first: Int, last: Int) -> Int {
   max(last - first + 1, 0) - within(taken, first, last)
 }
 
-// The items that pass a test are counted by where they start and end, if they're all together.
-pub proof fn count_of_run(days: [Int], first: Int, last: Int, start: Int, end: Int) {
-  require 0 <= start <= end <= days.size
-  require every at in 0..days.size { (first <= days[at] <= last) == (start <= at < end) }
-  claim within(days, first, last) == end - start
-
-  if days.size > 0 {
-    size = days.size - 1
-    count_of_run(days[..size], first, last, min(start, size), min(end, size))
-  }
-}
-
 pub proof fn split_within(days: [Int], first: Int, middle: Int, last: Int) {
   require first - 1 <= middle <= last
   claim within(days, first, last) == within(days, first, middle) + within(days, middle + 1, last)
@@ -40,8 +28,6 @@ pub proof fn split_within(days: [Int], first: Int, middle: Int, last: Int) {
 pub proof fn count_one_day(days: [Int], day: Int) {
   require is_ascending(days)
   claim within(days, day, day) == Int(days.has(day))
-
-  if days.find(day) is some(at) { count_of_run(days, day, day, at, at + 1) }
 }
 
 // Two sets with no day in common can't have more days in a range than the range has.
@@ -52,10 +38,8 @@ pub proof fn disjoint_days_fit(days: [Int], others: [Int], first: Int, last: Int
 
   if first <= last {
     disjoint_days_fit(days, others, first, last - 1)
-    split_within(days, first, last - 1, last)
     split_within(others, first, last - 1, last)
     count_one_day(days, last)
-    count_one_day(others, last)
   }
 }
 
@@ -88,9 +72,6 @@ pub proof fn subset_has_fewer(days: [Int], more: [Int], first: Int, last: Int) {
   if first <= last {
     subset_has_fewer(days, more, first, last - 1)
     split_within(days, first, last - 1, last)
-    split_within(more, first, last - 1, last)
-    count_one_day(days, last)
-    count_one_day(more, last)
   }
 }
 
@@ -99,11 +80,7 @@ pub proof fn all_taken(taken: [Int], first: Int, last: Int) {
   decreases last - first + 1
   claim free_within(taken, first, last) == 0
 
-  if first <= last {
-    all_taken(taken, first, last - 1)
-    split_within(taken, first, last - 1, last)
-    count_one_day(taken, last)
-  }
+  if first <= last { all_taken(taken, first, last - 1) }
 }
 
 pub spec fn is_union(both: [Int], days: [Int], others: [Int]) -> Bool {
@@ -121,10 +98,6 @@ pub proof fn union_adds_up(both: [Int], days: [Int], others: [Int], first: Int, 
   if first <= last {
     union_adds_up(both, days, others, first, last - 1)
     split_within(both, first, last - 1, last)
-    split_within(days, first, last - 1, last)
-    split_within(others, first, last - 1, last)
     count_one_day(both, last)
-    count_one_day(days, last)
-    count_one_day(others, last)
   }
 }

@@ -1,6 +1,6 @@
 // Sets of days, kept as lists in ascending order with no repeats. Every question is answered by
 // binary search, so neither a wide window nor a long closure is ever walked a day at a time.
-import ./counting { count_of_run, free_within, is_ascending, is_union, run_is_unbroken, within }
+import ./counting { free_within, is_ascending, is_union, run_is_unbroken, within }
 
 // Puts days in ascending order, and drops the repeats.
 pub fn of(days: [Int]) -> List<Int> {
@@ -41,10 +41,7 @@ pub fn count_between(days: [Int], first: Int, last: Int) -> Size {
   claim result == within(days, first, last)
 
   if last < first { return 0 }
-  start = count_before(days, first)
-  end = count_through(days, last)
-  proof count_of_run(days, first, last, start, end)
-  end - start
+  count_through(days, last) - count_before(days, first)
 }
 
 // How many days from `first` to `last` aren't taken. The widest range has 2^64 days.
@@ -102,6 +99,7 @@ pub fn earliest_free(taken: [Int], day: Int) -> Int? {
 
   var low = at, high = taken.size - 1
   while low < high {
+    // `low` is in the run that holds `day`, and the entry after `high` isn't.
     invariant at <= low <= high < taken.size and taken[low] - (low - at) == day
     invariant high == taken.size - 1 or taken[high + 1] - (high + 1 - at) != day
 

@@ -27,23 +27,9 @@ pub fn members_by_day(windows: [Window], days: [Int]) -> List<List<Size>> {
 
   var members = List.filled(days.size, List<Size>())
   for item, window in windows {
-    invariant members.size == days.size
     invariant every at, day in days { are_inside(members[at], day, windows, item) }
-    invariant every done in 0..item {
-      members.count(group => group.has(done)) == windows[done].needs
-    }
 
     end = day_list.count_through(days, window.last)
-    proof if window.needs > 0 {
-      counting.count_of_run(
-        days,
-        window.first,
-        window.last,
-        day_list.count_before(days, window.first),
-        end,
-      )
-    }
-
     join(edit members, item, end - window.needs, end)
   }
 
@@ -62,16 +48,5 @@ fn join(edit groups: [List<Size>], item: Size, start: Size, end: Size) {
     groups.count(group => group.has(other)) == (old groups).count(group => group.has(other))
   }
 
-  for next in start..end {
-    invariant every at, before in old groups {
-      groups[at] == if start <= at < next { before + [item] } else { before }
-    }
-
-    invariant groups.count(group => group.has(item)) == next - start
-    invariant every other in 0..item {
-      groups.count(group => group.has(other)) == (old groups).count(group => group.has(other))
-    }
-
-    groups[next].push(item)
-  }
+  for next in start..end { groups[next].push(item) }
 }

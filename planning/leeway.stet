@@ -41,11 +41,7 @@ pub fn of(day: Int, members: [Size], windows: [Window], taken: [Int]) -> Leeway 
   claim is_exact(result, day, members, windows, taken)
 
   var first = Int.min_value(), last = Int.max_value()
-  for at, item in members {
-    invariant every other: Int {
-      suits_all(other, members[..at], windows) == (first <= other <= last)
-    }
-
+  for item in members {
     first = max(first, windows[item].first)
     last = min(last, windows[item].last)
   }

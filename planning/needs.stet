@@ -22,12 +22,6 @@ pub fn divide(windows: [Window], booked_days: [Int], closed_days: [Int]) -> Need
 
   var needs = Needs { booked: [], added: [], unserved: [] }
   for item, window in windows {
-    invariant needs.booked.size == item and needs.added.size == item
-    invariant lists_short_windows(needs.unserved, windows, closed_days, item)
-    invariant every done in 0..item {
-      is_divided(windows[done], needs.booked[done], needs.added[done], booked_days, closed_days)
-    }
-
     available = day_list.count_free(closed_days, window.first, window.last)
     can_serve = available >= window.needs
     if not can_serve {

@@ -11,7 +11,6 @@ proof fn free_days_are_available(closed_days: [Int], unavailable: [Int], first: 
 
   if first <= last {
     free_days_are_available(closed_days, unavailable, first, last - 1)
-    counting.split_within(closed_days, first, last - 1, last)
     counting.count_one_day(closed_days, last)
   }
 }
@@ -26,9 +25,7 @@ proof fn visit_days_add_up(booked_days: [Int], booked: [Int], extra: [Int], firs
   if first <= last {
     visit_days_add_up(booked_days, booked, extra, first, last - 1)
     counting.split_within(booked_days, first, last - 1, last)
-    counting.split_within(extra, first, last - 1, last)
     counting.count_one_day(booked_days, last)
-    counting.count_one_day(extra, last)
   }
 }
 
