@@ -15,3 +15,10 @@
 4. A booked visit is never moved or dropped.
 5. An item goes unserved only if its window has too few available days, and then it's named.
 6. Moving a visit as its leeway allows never costs an item a visit.
+
+## Other rules that a user would notice
+- An item whose window has more visits than it needs takes booked ones first, and of each kind the
+  latest.
+- A booked visit that serves nothing stays in the plan, with no members.
+- A window that ends before it starts has no days, so its item is named as unserved.
+- An item that needs no visits is in no visit, and is never named as unserved.

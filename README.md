@@ -1,3 +1,85 @@
 # visits
 
-Chooses the fewest visits that fall inside every item's window of acceptable days.
+A Stet package that chooses the fewest visits that fall inside every item's window of acceptable
+days. Give it the windows, the visits that are already booked and the days that are unavailable. It
+returns each visit's day, the items that it serves and how far it can slide, and names the items
+that can't be served.
+
+## Using it
+
+Add the package to your project with `stet add PATH/TO/THIS/FOLDER local/visits`.
+
+```stet
+import local/visits { Window }
+
+fn main() {
+  names = ["boiler", "lift", "alarm", "fan"]
+  windows = [
+    Window { first: 1, last: 12 },
+    Window { first: 8, last: 20, needs: 2 },
+    Window { first: 6, last: 14 },
+    Window { first: 13, last: 14 },
+  ]
+
+  plan = visits.plan(windows, booked: [3], unavailable: [6, 7, 13, 14, 20])
+  for visit in plan.visits {
+    members = visit.members.map(item => names[item]).join(", ")
+    Console.print("day {visit.day} ({visit.leeway.earliest} to {visit.leeway.latest}): {members}")
+  }
+
+  for unserved in plan.unserved { Console.print("can't serve: {names[unserved.item]}") }
+}
+```
+
+```text
+day 3 (3 to 3): boiler
+day 12 (8 to 12): lift, alarm
+day 19 (8 to 19): lift
+can't serve: fan
+```
+
+A day is any Int, and an item is known by its position in `windows`. [demo/main.stet](demo/main.stet)
+does the same with calendar dates. Build it with `stet build demo/main.stet -o tmp/demo`.
+
+| Name | What it is |
+|-|-|
+| `Window { first, last, needs }` | The days on which an item may be served, both ends included, and how many visits it needs, which is 1 by default. |
+| `plan(windows, booked, unavailable)` | Makes a `Plan`. The last two lists are optional and may be in any order, and a repeated day counts once. It fails with `BookedOnUnavailableDay { day }` if a day is in both. |
+| `plan.visits` | All the visits, booked and added, by day. Each has `day`, `is_booked`, `members` and `leeway`. |
+| `plan.unserved` | Each `item` whose window has too few available days, with its `available_days`. |
+| `plan.added_count()` | How many visits are left to book. |
+| `plan.can_move(visit, day)` | Whether one of the plan's visits could be on that day and serve the same items. |
+
+**Leeway** is the `earliest` and `latest` day on which a visit could serve the same items, with the
+other visits left where they are. A day between the two may be unavailable or have another visit, so
+ask `can_move`. Each added visit is as late as it can be, so its room to slide is all earlier. A
+booked visit has none.
+
+**Size.** Time and memory grow with the lists and with the total number of visits needed, and not
+with the windows' widths. A million windows take about a second. No limit is set on `needs`, so
+check one that comes from outside.
+
+## What's proved
+
+For every input, by the claims on `plan` in visits.stet, whose terms are in rules.stet:
+
+- Every item with enough available days gets exactly the visits that it needs, on different days
+  inside its window. Every other item gets none, and is named in `unserved`.
+- No visit is on an unavailable day.
+- Every booked visit is in the plan, on its own day.
+- No choice of days serves those items with fewer added visits.
+- `can_move` allows a visit its own day. It allows an added visit another day exactly when that day
+  is available, has no visit and is inside every member's window. The leeway's ends are the first
+  and last of the days that it allows.
+- `plan` fails exactly when a booked day is unavailable. Otherwise it returns a plan, and never
+  panics or loops forever, as long as memory lasts.
+
+## What's only tested
+
+By comparing thousands of small plans with a search through every set of days:
+
+- Each added visit is as late as it can be.
+- Which visits an item gets when its window has more than it needs.
+- Which day the failure names.
+
+test/large.stet plans inputs of a million windows or days, and prints how long each took.
