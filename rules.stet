@@ -4,6 +4,12 @@ part of visits
 
 pub spec fn is_inside(day: Int, window: Window) -> Bool { window.first <= day <= window.last }
 
+pub spec fn is_earliest_clash(day: Int, booked: [Int], unavailable: [Int]) -> Bool {
+  booked.has(day)
+    and unavailable.has(day)
+    and every other in booked { day <= other or not unavailable.has(other) }
+}
+
 pub spec fn available_days(window: Window, unavailable: [Int]) -> Int {
   range_list(window.first, window.last + 1).count(day => not unavailable.has(day))
 }

@@ -48,6 +48,7 @@ pub fn plan(windows: [Window], booked: [Int] = [], unavailable: [Int] = []) -> P
     fails BookedOnUnavailableDay {
   claim terminates
   claim fails == any day in booked { unavailable.has(day) }
+  claim if fails BookedOnUnavailableDay(clash) { is_earliest_clash(clash.day, booked, unavailable) }
 
   // Visits fall only where they may, and each item gets what it's due. rules.stet has the terms.
   claim if succeeds { has_one_visit_a_day(result.visits) }
