@@ -70,6 +70,10 @@ pub spec fn would_do(extra: [Int], windows: [Window], booked: [Int], unavailable
     }
 }
 
+pub spec fn added_by(visits: [Visit], date: Int) -> Int {
+  visits.count(visit => not visit.is_booked and visit.day <= date)
+}
+
 // Whether a visit could be on `day` without harm, while the others stay where they are.
 pub spec fn could_be_on(
   day: Int,

@@ -9,11 +9,11 @@ pub module
 must not panic
 
 import ./planning/choosing
-import ./planning/counting { free_within, is_ascending, within }
+import ./planning/counting { free_within, is_ascending, is_never_ahead, made_by, within }
 import ./planning/day_list
 import ./planning/grouping
 import ./planning/leeway as leeway_module
-import ./planning/needs as needs_module
+import ./planning/needs as needs_module { Needs }
 import ./planning/window as window_module
 
 part rules, planning/plan_proof
@@ -80,6 +80,17 @@ pub fn plan(windows: [Window], booked: [Int] = [], unavailable: [Int] = []) -> P
     }
   }
 
+  // Nor does any put a visit off for longer: by every date, it has added at least as many.
+  claim if succeeds {
+    every extra: List<Int> {
+      if would_do(extra, windows, booked, unavailable) {
+        every date: Int {
+          added_by(result.visits, date) <= extra.count(day => day <= date)
+        }
+      }
+    }
+  }
+
   // A leeway's ends are the first and last days that its visit could be on, and `can_move` allows
   // exactly those days.
   claim if succeeds {
@@ -122,7 +133,9 @@ pub fn plan(windows: [Window], booked: [Int] = [], unavailable: [Int] = []) -> P
 
   added_days = choosing.fewest_days(needs.added, blocked_days)
   prove every extra: List<Int> {
-    if would_do(extra, windows, booked, unavailable) { added_days.size <= extra.size }
+    if would_do(extra, windows, booked, unavailable) {
+      added_days.size <= extra.size and is_never_ahead(added_days, extra)
+    }
   } by {
     prove every window in needs.added {
       within(extra, window.first, window.last) >= window.needs
@@ -134,25 +147,16 @@ pub fn plan(windows: [Window], booked: [Int] = [], unavailable: [Int] = []) -> P
   }
 
   taken_days = day_list.union(blocked_days, added_days)
-
-  var visits = visits_on(booked_days, needs.booked, taken_days, is_booked: true)
-  visits.append(visits_on(added_days, needs.added, taken_days, is_booked: false))
-  prove every at, day in added_days { visits[booked_days.size + at].day == day }
-  prove every at, day in booked_days { visits[at].day == day }
-  visits.sort_by_int(visit => visit.day)
-  prove every day in added_days {
-    any visit in visits { visit.day == day }
-  }
-
-  prove every day in booked_days {
-    any visit in visits { visit.day == day }
-  }
-
-  prove every visit in visits { has_exact_leeway(visit, windows, taken_days) }
   prove every day: Int {
-    taken_days.has(day) == (unavailable.has(day) or any visit in visits { visit.day == day })
+    taken_days.has(day) == (unavailable.has(day) or booked_days.has(day) or added_days.has(day))
+  } by {
+    // One list at a time keeps the search short.
+    prove closed_days.has(day) == unavailable.has(day)
+    counting.union_has(blocked_days, booked_days, closed_days, day)
+    counting.union_has(taken_days, blocked_days, added_days, day)
   }
 
+  visits = all_visits(windows, needs, booked_days, added_days, taken_days)
   Plan { visits, unserved: needs.unserved, taken_days }
 }
 
@@ -166,13 +170,65 @@ pub fn Plan.can_move(self, visit: Visit, day: Int) -> Bool {
     or (visit.leeway.earliest <= day <= visit.leeway.latest and not day_list.has(@taken_days, day))
 }
 
+// Makes the booked and the added visits, and puts them in order of their days.
+fn all_visits(
+  windows: [Window],
+  needs: Needs,
+  booked_days: [Int],
+  added_days: [Int],
+  taken_days: [Int],
+) -> List<Visit> {
+  proved require is_ascending(booked_days), is_ascending(added_days), is_ascending(taken_days)
+  proved require counting.are_disjoint(added_days, booked_days)
+  proved require have_same_days(needs.booked, windows), have_same_days(needs.added, windows)
+  proved require has_enough_days(booked_days, needs.booked),
+    has_enough_days(added_days, needs.added)
+  claim has_one_visit_a_day(result)
+  claim every visit in result {
+    visit.is_booked == booked_days.has(visit.day) and visit.is_booked != added_days.has(visit.day)
+  }
+
+  claim every day in booked_days {
+    any visit in result { visit.day == day }
+  }
+
+  claim every day in added_days {
+    any visit in result { visit.day == day }
+  }
+
+  claim result.count(visit => not visit.is_booked) == added_days.size
+  claim every date: Int { added_by(result, date) == made_by(added_days, date) }
+  claim every visit in result { suits_members(visit, windows) }
+  claim every visit in result { has_exact_leeway(visit, windows, taken_days) }
+  claim every item in 0..windows.size {
+    visits_received(result, item) == needs.booked[item].needs + needs.added[item].needs
+  }
+
+  var visits = visits_on(booked_days, needs.booked, taken_days, is_booked: true)
+  added = visits_on(added_days, needs.added, taken_days, is_booked: false)
+  prove every visit in added { has_exact_leeway(visit, windows, taken_days) } by {
+    leeway_ignores_needs(visit, needs.added, windows, taken_days)
+  }
+
+  visits.append(added)
+  prove every at, day in added_days { visits[booked_days.size + at].day == day }
+  prove every at, day in booked_days { visits[at].day == day }
+  prove every date: Int { added_by(visits, date) == made_by(added_days, date) }
+  visits.sort_by_int(visit => visit.day)
+  visits
+}
+
 // Makes a visit for each of the days, and gives each window as many of them as it needs.
 fn visits_on(days: [Int], windows: [Window], taken_days: [Int], is_booked: Bool) -> List<Visit> {
   proved require is_ascending(days), is_ascending(taken_days)
-  proved require every window in windows { window.needs <= within(days, window.first, window.last) }
+  proved require has_enough_days(days, windows)
   claim result.size == days.size
   claim every at, visit in result {
     visit.day == days[at] and visit.is_booked == is_booked and suits_members(visit, windows)
+  }
+
+  claim every date: Int {
+    added_by(result, date) == if is_booked { 0 } else { made_by(days, date) }
   }
 
   claim every visit in result { has_exact_leeway(visit, windows, taken_days) }

@@ -3,7 +3,7 @@
 // The windows are taken in order of their last days, and one that's short of visits gets the latest
 // free days that it has. No window still to come ends sooner, so a later day is at least as useful
 // to all of them as an earlier one.
-import ./counting { are_disjoint, free_within, is_ascending, within }
+import ./counting { are_disjoint, free_within, is_ascending, is_never_ahead, made_by, within }
 import ./day_list
 import ./window { Window }
 
@@ -24,6 +24,10 @@ pub fn fewest_days(windows: [Window], blocked: [Int]) -> List<Int> {
   }
 
   claim serves_all(result, windows, blocked)
+  claim every rival: List<Int> {
+    if serves_all(rival, windows, blocked) { is_never_ahead(result, rival) }
+  }
+
   claim every rival: List<Int> {
     if serves_all(rival, windows, blocked) { result.size <= rival.size }
   } by {

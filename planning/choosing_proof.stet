@@ -2,12 +2,6 @@
 // windows has made at least as many visits.
 part of choosing
 
-spec fn made_by(days: [Int], date: Int) -> Int { days.count(day => day <= date) }
-
-spec fn is_never_ahead(days: [Int], rival: [Int]) -> Bool {
-  every date: Int { made_by(days, date) <= made_by(rival, date) }
-}
-
 proof fn never_ahead_is_no_larger(days: [Int], rival: [Int]) {
   require every day in days { day <= Int.max_value() }
   claim if is_never_ahead(days, rival) { days.size <= rival.size }

@@ -20,6 +20,13 @@ pub spec fn free_within(taken: [Int], first: Int, last: Int) -> Int {
   max(last - first + 1, 0) - within(taken, first, last)
 }
 
+pub spec fn made_by(days: [Int], date: Int) -> Int { days.count(day => day <= date) }
+
+// Whether the rival has made at least as many visits by every date.
+pub spec fn is_never_ahead(days: [Int], rival: [Int]) -> Bool {
+  every date: Int { made_by(days, date) <= made_by(rival, date) }
+}
+
 pub proof fn split_within(days: [Int], first: Int, middle: Int, last: Int) {
   require first - 1 <= middle <= last
   claim within(days, first, last) == within(days, first, middle) + within(days, middle + 1, last)
@@ -87,6 +94,11 @@ pub spec fn is_union(both: [Int], days: [Int], others: [Int]) -> Bool {
   (every day in both { days.has(day) or others.has(day) })
     and (every day in days { both.has(day) })
     and (every day in others { both.has(day) })
+}
+
+pub proof fn union_has(both: [Int], days: [Int], others: [Int], day: Int) {
+  require is_union(both, days, others)
+  claim both.has(day) == (days.has(day) or others.has(day))
 }
 
 pub proof fn union_adds_up(both: [Int], days: [Int], others: [Int], first: Int, last: Int) {

@@ -36,3 +36,29 @@ spec fn has_exact_leeway(visit: Visit, windows: [Window], taken_days: [Int]) -> 
 
   leeway_module.is_exact(visit.leeway, visit.day, visit.members, windows, taken_days)
 }
+
+proof fn leeway_ignores_needs(
+  visit: Visit,
+  shares: [Window],
+  windows: [Window],
+  taken_days: [Int],
+) {
+  require have_same_days(shares, windows), has_exact_leeway(visit, shares, taken_days)
+  claim has_exact_leeway(visit, windows, taken_days)
+
+  prove every day: Int {
+    leeway_module.suits_all(day, visit.members, shares)
+      == leeway_module.suits_all(day, visit.members, windows)
+  }
+}
+
+// Whether the two lists differ only in how many visits each window needs.
+spec fn have_same_days(shares: [Window], windows: [Window]) -> Bool {
+  shares.size == windows.size and every item, window in windows {
+    shares[item].first == window.first and shares[item].last == window.last
+  }
+}
+
+spec fn has_enough_days(days: [Int], windows: [Window]) -> Bool {
+  every window in windows { window.needs <= within(days, window.first, window.last) }
+}
