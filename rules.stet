@@ -43,6 +43,22 @@ pub spec fn visits_received(visits: [Visit], item: Int) -> Int {
   visits.count(visit => visit.members.has(item))
 }
 
+// A booked visit comes before an added one, and otherwise the later comes first.
+pub spec fn is_preferred(visit: Visit, other: Visit) -> Bool {
+  if visit.is_booked == other.is_booked { visit.day > other.day } else { visit.is_booked }
+}
+
+// Each visit that serves the item is preferred to each one in its window that doesn't.
+pub spec fn takes_preferred_visits(visits: [Visit], item: Int, window: Window) -> Bool {
+  every used in visits {
+    every spare in visits {
+      if used.members.has(item) and not spare.members.has(item) and is_inside(spare.day, window) {
+        is_preferred(used, spare)
+      }
+    }
+  }
+}
+
 // The list names, once and in order, just the items whose windows have too few available days.
 pub spec fn names_unserved(unserved: [Unserved], windows: [Window], unavailable: [Int]) -> Bool {
   (every entry in unserved {

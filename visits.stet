@@ -67,6 +67,10 @@ pub fn plan(windows: [Window], booked: [Int] = [], unavailable: [Int] = []) -> P
     }
   }
 
+  claim if succeeds {
+    every item, window in windows { takes_preferred_visits(result.visits, item, window) }
+  }
+
   claim if succeeds { names_unserved(result.unserved, windows, unavailable) }
 
   // No other choice of days adds fewer visits.
@@ -157,6 +161,10 @@ pub fn plan(windows: [Window], booked: [Int] = [], unavailable: [Int] = []) -> P
   }
 
   visits = all_visits(windows, needs, booked_days, added_days, taken_days)
+  prove every item, window in windows { takes_preferred_visits(visits, item, window) } by {
+    booked_then_latest(visits, needs, booked_days, added_days, item)
+  }
+
   Plan { visits, unserved: needs.unserved, taken_days }
 }
 
@@ -199,6 +207,7 @@ fn all_visits(
   claim result.count(visit => not visit.is_booked) == added_days.size
   claim every date: Int { added_by(result, date) == made_by(added_days, date) }
   claim every visit in result { suits_members(visit, windows) }
+  claim every visit in result { has_its_share(visit, needs, booked_days, added_days) }
   claim every visit in result { has_exact_leeway(visit, windows, taken_days) }
   claim every item in 0..windows.size {
     visits_received(result, item) == needs.booked[item].needs + needs.added[item].needs
@@ -232,6 +241,7 @@ fn visits_on(days: [Int], windows: [Window], taken_days: [Int], is_booked: Bool)
   }
 
   claim every visit in result { has_exact_leeway(visit, windows, taken_days) }
+  claim every visit in result { has_exact_members(visit, windows, days) }
   claim every item, window in windows { visits_received(result, item) == window.needs }
 
   var visits = List<Visit>()

@@ -14,6 +14,11 @@ pub spec fn are_inside(items: [Size], day: Int, windows: [Window], limit: Int) -
     }
 }
 
+// Whether the day is one of the last `window.needs` that the day list has inside the window.
+pub spec fn is_among_latest(day: Int, window: Window, days: [Int]) -> Bool {
+  window.first <= day <= window.last and within(days, day, window.last) <= window.needs
+}
+
 // Returns, for each day in the day list, the positions of the windows that it serves.
 //
 // A window with days to spare takes the latest. Those are the furthest from its start, so it holds
@@ -24,12 +29,26 @@ pub fn members_by_day(windows: [Window], days: [Int]) -> List<List<Size>> {
   claim result.size == days.size
   claim every at, day in days { are_inside(result[at], day, windows, windows.size) }
   claim every item, window in windows { result.count(group => group.has(item)) == window.needs }
+  claim every at, day in days {
+    every item, window in windows { result[at].has(item) == is_among_latest(day, window, days) }
+  }
 
   var members = List.filled(days.size, List<Size>())
   for item, window in windows {
     invariant every at, day in days { are_inside(members[at], day, windows, item) }
+    invariant every at, day in days {
+      every done in 0..item {
+        members[at].has(done) == is_among_latest(day, windows[done], days)
+      }
+    }
 
     end = day_list.count_through(days, window.last)
+    prove every at, day in days {
+      is_among_latest(day, window, days) == (end - window.needs <= at < end)
+    } by {
+      latest_days_are_a_range(days, window, end, at)
+    }
+
     join(edit members, item, end - window.needs, end)
   }
 
@@ -49,4 +68,16 @@ fn join(edit groups: [List<Size>], item: Size, start: Size, end: Size) {
   }
 
   for next in start..end { groups[next].push(item) }
+}
+
+proof fn latest_days_are_a_range(days: [Int], window: Window, end: Int, at: Int) {
+  require is_ascending(days), 0 <= at < days.size, 0 <= end <= days.size
+  require window.needs <= within(days, window.first, window.last)
+  require every other in 0..days.size { (days[other] <= window.last) == (other < end) }
+  claim is_among_latest(days[at], window, days) == (end - window.needs <= at < end)
+
+  if at < end {
+    prove within(days, days[at], window.last) == end - at
+    if days[at] < window.first { prove within(days, window.first, window.last) < end - at }
+  }
 }

@@ -62,3 +62,55 @@ spec fn have_same_days(shares: [Window], windows: [Window]) -> Bool {
 spec fn has_enough_days(days: [Int], windows: [Window]) -> Bool {
   every window in windows { window.needs <= within(days, window.first, window.last) }
 }
+
+// The visit is on one of the days, and serves just the windows that have it among their latest.
+spec fn has_exact_members(visit: Visit, windows: [Window], days: [Int]) -> Bool {
+  days.has(visit.day) and every item, window in windows {
+    visit.members.has(item) == grouping.is_among_latest(visit.day, window, days)
+  }
+}
+
+spec fn has_its_share(visit: Visit, needs: Needs, booked_days: [Int], added_days: [Int]) -> Bool {
+  if visit.is_booked {
+    has_exact_members(visit, needs.booked, booked_days)
+  } else {
+    has_exact_members(visit, needs.added, added_days)
+  }
+}
+
+// An item that needs an added visit uses every booked one in its window. Among visits of one kind,
+// a later day has fewer after it, so it's among the latest if an earlier one is.
+proof fn booked_then_latest(
+  visits: [Visit],
+  needs: Needs,
+  booked_days: [Int],
+  added_days: [Int],
+  item: Int,
+) {
+  require 0 <= item < needs.booked.size, have_same_days(needs.added, needs.booked)
+
+  spec booked = needs.booked[item]
+
+  require needs.added[item].needs == 0
+    or booked.needs == within(booked_days, booked.first, booked.last)
+  require every visit in visits { has_its_share(visit, needs, booked_days, added_days) }
+
+  claim takes_preferred_visits(visits, item, booked)
+
+  prove every used in visits {
+    every spare in visits {
+      if used.members.has(item) and not spare.members.has(item) and is_inside(spare.day, booked) {
+        is_preferred(used, spare)
+      }
+    }
+  } by {
+    prove within(booked_days, spare.day, booked.last)
+      <= within(booked_days, booked.first, booked.last)
+    prove used.is_booked or within(added_days, used.day, booked.last) >= 1
+    if used.day <= spare.day {
+      prove within(booked_days, spare.day, booked.last)
+        <= within(booked_days, used.day, booked.last)
+      prove within(added_days, spare.day, booked.last) <= within(added_days, used.day, booked.last)
+    }
+  }
+}
