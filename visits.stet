@@ -95,6 +95,15 @@ pub fn plan(windows: [Window], booked: [Int] = [], unavailable: [Int] = []) -> P
     }
   }
 
+  // So each added visit serves something, and none has room to slide later.
+  claim if succeeds {
+    every visit in result.visits { visit.is_booked or not visit.members.is_empty() }
+  }
+
+  claim if succeeds {
+    every visit in result.visits { visit.leeway.latest == visit.day }
+  }
+
   // A leeway's ends are the first and last days that its visit could be on, and `can_move` allows
   // exactly those days.
   claim if succeeds {
@@ -163,6 +172,14 @@ pub fn plan(windows: [Window], booked: [Int] = [], unavailable: [Int] = []) -> P
   visits = all_visits(windows, needs, booked_days, added_days, taken_days)
   prove every item, window in windows { takes_preferred_visits(visits, item, window) } by {
     booked_then_latest(visits, needs, booked_days, added_days, item)
+  }
+
+  prove every visit in visits {
+    if not visit.is_booked {
+      not visit.members.is_empty() and visit.leeway.latest == visit.day
+    }
+  } by {
+    pinned_visit_stays(visit, windows, needs.added, added_days, blocked_days, taken_days)
   }
 
   Plan { visits, unserved: needs.unserved, taken_days }

@@ -16,6 +16,13 @@ pub spec fn serves_all(days: [Int], windows: [Window], blocked: [Int]) -> Bool {
     and every window in windows { within(days, window.first, window.last) >= window.needs }
 }
 
+// Whether the window needs every free day from `day` to its end, and all of those are in `days`.
+pub spec fn is_pinned_by(window: Window, day: Int, days: [Int], blocked: [Int]) -> Bool {
+  window.first <= day <= window.last
+    and free_within(blocked, day, window.last) <= window.needs
+    and every later in day..=window.last { blocked.has(later) or days.has(later) }
+}
+
 // Returns a day list that avoids the day list `blocked`.
 pub fn fewest_days(windows: [Window], blocked: [Int]) -> List<Int> {
   proved require is_ascending(blocked)
@@ -24,6 +31,10 @@ pub fn fewest_days(windows: [Window], blocked: [Int]) -> List<Int> {
   }
 
   claim serves_all(result, windows, blocked)
+  claim every day in result {
+    any window in windows { is_pinned_by(window, day, result, blocked) }
+  }
+
   claim every rival: List<Int> {
     if serves_all(rival, windows, blocked) { is_never_ahead(result, rival) }
   }
@@ -40,6 +51,10 @@ pub fn fewest_days(windows: [Window], blocked: [Int]) -> List<Int> {
   var chosen = List<Int>()
   for at, window in by_deadline {
     invariant serves_all(chosen, by_deadline[..at], blocked)
+    invariant every day in chosen {
+      any other in windows { is_pinned_by(other, day, chosen, blocked) }
+    }
+
     invariant every rival: List<Int> {
       if serves_all(rival, windows, blocked) { is_never_ahead(chosen, rival) }
     }
@@ -69,6 +84,10 @@ fn top_up(edit chosen: List<Int>, window: Window, blocked: [Int]) {
   proved require window.needs <= free_within(blocked, window.first, window.last)
   claim serves_all(chosen, [window], blocked)
   claim every day in old chosen { chosen.has(day) }
+  claim every day in chosen {
+    (old chosen).has(day) or is_pinned_by(window, day, chosen, blocked)
+  }
+
   claim every rival: List<Int> {
     if serves_all(rival, [window], blocked) and is_never_ahead(old chosen, rival) {
       is_never_ahead(chosen, rival)
@@ -95,6 +114,7 @@ fn top_up(edit chosen: List<Int>, window: Window, blocked: [Int]) {
     invariant chosen.is_prefix_of(old chosen)
     invariant every day in old chosen { chosen.has(day) or tail.has(day) }
     invariant every at in chosen.size..(old chosen).size { passed <= (old chosen)[at] }
+    invariant every day in passed..=window.last { blocked.has(day) or tail.has(day) }
     invariant tail.size == free_within(blocked, passed, window.last)
     invariant missing == window.needs - within(chosen, window.first, window.last) - tail.size
     invariant tail.is_empty() or (missing >= 0 and window.first <= passed)
@@ -113,6 +133,11 @@ fn top_up(edit chosen: List<Int>, window: Window, blocked: [Int]) {
   spec moved = tail
   chosen.append(tail)
   prove within(moved, window.first, window.last) == moved.size
+  prove every day in moved { is_pinned_by(window, day, chosen, blocked) } by {
+    counting.split_within(blocked, passed, day - 1, window.last)
+    counting.disjoint_days_fit([], blocked, passed, day - 1)
+  }
+
   prove every rival: List<Int> {
     if serves_all(rival, [window], blocked) and is_never_ahead(old chosen, rival) {
       is_never_ahead(chosen, rival)
