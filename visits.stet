@@ -33,6 +33,7 @@ pub type Plan {
   pub readonly unserved: List<Unserved>,
   taken_days: List<Int>,
 }
+  claim has_one_visit_a_day(@visits)
   claim is_ascending(@taken_days)
 
 // Such a visit can neither stay nor move, so the caller has to decide which of the two is wrong.
@@ -51,7 +52,6 @@ pub fn plan(windows: [Window], booked: [Int] = [], unavailable: [Int] = []) -> P
   claim if fails BookedOnUnavailableDay(clash) { is_earliest_clash(clash.day, booked, unavailable) }
 
   // Visits fall only where they may, and each item gets what it's due. rules.stet has the terms.
-  claim if succeeds { has_one_visit_a_day(result.visits) }
   claim if succeeds { keeps_bookings(result.visits, booked) }
   claim if succeeds {
     every visit in result.visits { not unavailable.has(visit.day) }
@@ -188,11 +188,26 @@ pub fn plan(windows: [Window], booked: [Int] = [], unavailable: [Int] = []) -> P
 // How many call-outs the plan needs beyond those that were booked.
 pub fn Plan.added_count(self) -> Size { @visits.count(visit => not visit.is_booked) }
 
-// Whether one of this plan's visits could be on `day` and serve the same items, with the other
-// visits left where they are.
+// Whether this plan has the visit, and it could be on `day` and serve the same items, with the
+// other visits left where they are.
 pub fn Plan.can_move(self, visit: Visit, day: Int) -> Bool {
+  // The claims on `plan` cover its own visits. Any other is refused, even its own day.
+  claim if result { @visits.has(visit) }
+
+  @has_room(visit, day) and @has_visit(visit)
+}
+
+// This trusts the visit's leeway, so it's only right for one of the plan's own.
+fn Plan.has_room(self, visit: Visit, day: Int) -> Bool {
   day == visit.day
     or (visit.leeway.earliest <= day <= visit.leeway.latest and not day_list.has(@taken_days, day))
+}
+
+fn Plan.has_visit(self, visit: Visit) -> Bool {
+  claim result == @visits.has(visit)
+
+  at = @visits.partition_point(own => own.day < visit.day)
+  at < @visits.size and @visits[at] == visit
 }
 
 // Makes the booked and the added visits, and puts them in order of their days.

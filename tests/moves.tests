@@ -1,0 +1,40 @@
+import visits { Leeway, Plan, Visit, Window }
+
+fn allowed_days(plan: Plan, visit: Visit) -> List<Int> {
+  List.filled_by(14, day => Int(day)).filter(day => plan.can_move(visit, day))
+}
+
+test "a visit from an earlier plan can't keep a day that has since closed" {
+  windows = [Window { first: 1, last: 9 }]
+  stale = visits.plan(windows).visits[0]
+  expect allowed_days(visits.plan(windows, unavailable: [9]), stale) == []
+}
+
+test "a visit from an earlier plan can't move once its day is booked" {
+  windows = [Window { first: 1, last: 9 }]
+  stale = visits.plan(windows).visits[0]
+  expect allowed_days(visits.plan(windows, booked: [9]), stale) == []
+}
+
+test "a visit from an earlier plan can't leave a window that has since narrowed" {
+  stale = visits.plan([Window { first: 1, last: 9 }]).visits[0]
+  expect allowed_days(visits.plan([Window { first: 7, last: 9 }]), stale) == []
+}
+
+test "a visit from an earlier plan can still move if the new plan has the very same one" {
+  window = Window { first: 5, last: 9 }
+  kept = visits.plan([window]).visits[0]
+  plan = visits.plan([window, Window { first: 1, last: 2 }], unavailable: [7])
+  expect allowed_days(plan, kept) == [5, 6, 8, 9]
+}
+
+test "a visit that differs in any field from the plan's own can't move" {
+  plan = visits.plan([Window { first: 5, last: 9 }, Window { first: 1, last: 2 }])
+  own = plan.visits[1]
+  expect allowed_days(plan, own) == [5, 6, 7, 8, 9]
+  expect allowed_days(plan, Visit { ..own, day: each(0, 8, 10) }) == []
+  expect allowed_days(plan, Visit { ..own, is_booked: true }) == []
+  expect allowed_days(plan, Visit { ..own, members: [1] }) == []
+  expect allowed_days(plan, Visit { ..own, leeway: Leeway { earliest: 0, latest: 13 } }) == []
+  expect allowed_days(visits.plan([]), own) == []
+}
