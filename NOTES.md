@@ -14,7 +14,8 @@
 3. Nobody pays for a call-out that they could have done without: no plan adds fewer visits.
 4. A booked visit is never moved or dropped.
 5. An item goes unserved only if its window has too few available days, and then it's named.
-6. Moving a visit as its leeway allows never costs an item a visit.
+6. A move that the plan allows never costs an item a visit, whether it's one visit's, by `can_move`,
+   or several at once, by `can_move_all`.
 
 ## Other rules that a user would notice
 - An item whose window has more visits than it needs takes booked ones first, and of each kind the

@@ -48,12 +48,17 @@ does the same with calendar dates. Build it with `stet build demo/main.stet -o t
 | `plan.visits` | All the visits, booked and added, by day. Each has `day`, `is_booked`, `members` and `leeway`. |
 | `plan.unserved` | Each `item` whose window has too few available days, with its `available_days`. |
 | `plan.added_count()` | How many visits are left to book. |
-| `plan.can_move(visit, day)` | Whether one of the plan's visits could be on that day and serve the same items. |
+| `plan.can_move(visit, day)` | Whether the visit could be on that day and serve the same items, if no other moves. It's false for a visit that isn't in `plan.visits`, such as one from an earlier plan that has since changed. |
+| `plan.can_move_all(days)` | Whether the visits could all move at once, each to the day at its position in `days`. Give one that stays its own day. |
 
 **Leeway** is the `earliest` and `latest` day on which a visit could serve the same items, with the
 other visits left where they are. A day between the two may be unavailable or have another visit, so
 ask `can_move`. Each added visit is as late as it can be, so its room to slide is all earlier. A
 booked visit has none.
+
+**To move more than one visit, ask `can_move_all`.** Leeways can overlap. If a window from 1 to 9
+needs two visits, `can_move` allows each of them day 5, but moving both would leave the item one
+visit. So `plan.can_move_all([5, 5])` is false, and `plan.can_move_all([4, 5])` is true.
 
 **Size.** Time and memory grow with the lists and with the total number of visits needed, and not
 with the windows' widths. A million windows take about a second. No limit is set on `needs`, so

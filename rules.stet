@@ -104,3 +104,29 @@ pub spec fn could_be_on(
       and (every other in visits { other.day != day })
       and every item in visit.members { item < windows.size and is_inside(day, windows[item]) })
 }
+
+// Whether the item has a visit on `day`, once each visit is on the day at its position in `days`.
+pub spec fn is_served_on(day: Int, item: Size, days: [Int], visits: [Visit]) -> Bool {
+  any at, visit in visits { days.get(at) == day and visit.members.has(item) }
+}
+
+pub spec fn days_served(item: Size, first: Int, last: Int, days: [Int], visits: [Visit]) -> Int {
+  range_list(first, last + 1).count(day => is_served_on(day, item, days, visits))
+}
+
+// Whether the visits could move to `days` together without harm. It counts an item's days and not
+// its visits, so two that land on one day count once.
+pub spec fn is_harmless_move(
+  days: [Int],
+  visits: [Visit],
+  windows: [Window],
+  booked: [Int],
+  unavailable: [Int],
+) -> Bool {
+  days.size == visits.size
+    and (every day in days { not unavailable.has(day) })
+    and (every at, visit in visits { days[at] == visit.day or not booked.has(visit.day) })
+    and every item, window in windows {
+      days_served(item, window.first, window.last, days, visits) == visits_due(window, unavailable)
+    }
+}

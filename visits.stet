@@ -9,14 +9,16 @@ pub module
 must not panic
 
 import ./planning/choosing
-import ./planning/counting { free_within, is_ascending, is_never_ahead, made_by, within }
+import ./planning/counting {
+  are_distinct, free_within, is_ascending, is_never_ahead, made_by, within,
+}
 import ./planning/day_list
 import ./planning/grouping
 import ./planning/leeway as leeway_module
 import ./planning/needs as needs_module { Needs }
 import ./planning/window as window_module
 
-part rules, planning/plan_proof
+part rules, planning/plan_proof, planning/move_proof
 
 pub type Window = window_module.Window
 pub type Leeway = leeway_module.Leeway
@@ -123,6 +125,15 @@ pub fn plan(windows: [Window], booked: [Int] = [], unavailable: [Int] = []) -> P
     }
   }
 
+  // However many visits move at once, no booking is lost and no item loses a visit.
+  claim if succeeds {
+    every days: List<Int> {
+      if result.can_move_all(days) {
+        is_harmless_move(days, result.visits, windows, booked, unavailable)
+      }
+    }
+  }
+
   booked_days = day_list.of(booked)
   closed_days = day_list.of(unavailable)
   if booked_days.first_where(day => day_list.has(closed_days, day)) is some(clash) {
@@ -182,7 +193,16 @@ pub fn plan(windows: [Window], booked: [Int] = [], unavailable: [Int] = []) -> P
     pinned_visit_stays(visit, windows, needs.added, added_days, blocked_days, taken_days)
   }
 
-  Plan { visits, unserved: needs.unserved, taken_days }
+  planned = Plan { visits, unserved: needs.unserved, taken_days }
+  prove every days: List<Int> {
+    if planned.can_move_all(days) {
+      is_harmless_move(days, planned.visits, windows, booked, unavailable)
+    }
+  } by {
+    distinct_moves_are_harmless(days, planned.visits, windows, booked, unavailable)
+  }
+
+  planned
 }
 
 // How many call-outs the plan needs beyond those that were booked.
@@ -195,6 +215,22 @@ pub fn Plan.can_move(self, visit: Visit, day: Int) -> Bool {
   claim if result { @visits.has(visit) }
 
   @has_room(visit, day) and @has_visit(visit)
+}
+
+// Whether every visit could move at once, each to the day at its own position in `days`. Asking
+// `can_move` about each isn't enough, since it may allow two of them the same day.
+pub fn Plan.can_move_all(self, days: [Int]) -> Bool {
+  claim result
+    == (days.size == @visits.size
+      and are_distinct(days)
+      and every at, visit in @visits { @can_move(visit, days[at]) })
+
+  if days.size != @visits.size { return false }
+  for at, visit in @visits {
+    if not @has_room(visit, days[at]) { return false }
+  }
+
+  not day_list.has_repeat(days)
 }
 
 // This trusts the visit's leeway, so it's only right for one of the plan's own.

@@ -6,6 +6,12 @@ pub spec fn is_ascending(days: [Int]) -> Bool {
   }
 }
 
+pub spec fn are_distinct(days: [Int]) -> Bool {
+  every j in 0..days.size {
+    every i in 0..j { days[i] != days[j] }
+  }
+}
+
 pub spec fn are_disjoint(days: [Int], others: [Int]) -> Bool {
   every day in days { not others.has(day) }
 }

@@ -1,6 +1,6 @@
 // Sets of days, kept as lists in ascending order with no repeats. Every question is answered by
 // binary search, so neither a wide window nor a long closure is ever walked a day at a time.
-import ./counting { free_within, is_ascending, is_union, run_is_unbroken, within }
+import ./counting { are_distinct, free_within, is_ascending, is_union, run_is_unbroken, within }
 
 // Puts days in ascending order, and drops the repeats.
 pub fn of(days: [Int]) -> List<Int> {
@@ -11,6 +11,18 @@ pub fn of(days: [Int]) -> List<Int> {
   var ascending = days.sorted()
   ascending.dedup()
   ascending
+}
+
+// The days may be in any order.
+pub fn has_repeat(days: [Int]) -> Bool {
+  claim result == not are_distinct(days)
+
+  in_order = days.sorted()
+  for at in 1..in_order.size {
+    if in_order[at - 1] == in_order[at] { return true }
+  }
+
+  false
 }
 
 pub fn union(days: [Int], others: [Int]) -> List<Int> {

@@ -38,3 +38,31 @@ test "a visit that differs in any field from the plan's own can't move" {
   expect allowed_days(plan, Visit { ..own, leeway: Leeway { earliest: 0, latest: 13 } }) == []
   expect allowed_days(visits.plan([]), own) == []
 }
+
+test "two visits that can each move to a day can't both move to it" {
+  plan = visits.plan([Window { first: 1, last: 9, needs: 2 }])
+  expect plan.visits.map(visit => visit.day) == [8, 9]
+  expect plan.visits.all(visit => plan.can_move(visit, 5))
+  expect not plan.can_move_all([5, 5])
+}
+
+test "visits can move together to different days, in either order, or stay" {
+  plan = visits.plan([Window { first: 1, last: 9, needs: 2 }])
+  expect plan.can_move_all(each([4, 5], [5, 4], [5, 9], [8, 9]))
+  expect visits.plan([]).can_move_all([])
+}
+
+test "moving together allows no move that's refused by itself" {
+  plan = visits.plan([Window { first: 1, last: 9, needs: 3 }], booked: [2], unavailable: [6])
+  expect plan.can_move_all([2, 4, 5])
+  expect not plan.can_move_all([3, 4, 5])  // The booked visit would move.
+  expect not plan.can_move_all([2, 4, 6])  // Day 6 is closed.
+  expect not plan.can_move_all([2, 0, 5])  // Day 0 is outside the window.
+  expect not plan.can_move_all([2, 7, 8])  // Day 8 is another visit's, even though it's leaving.
+}
+
+test "moving together takes one day for each visit" {
+  plan = visits.plan([Window { first: 1, last: 9, needs: 2 }])
+  expect not plan.can_move_all([5])
+  expect not plan.can_move_all([4, 5, 6])
+}
