@@ -70,3 +70,8 @@ test "a visit booked on an unavailable day is refused" {
 
   expect "{BookedOnUnavailableDay { day: 4 }}" == "a visit is booked on day 4, which is unavailable"
 }
+
+test "a window has both of its ends, and no days if it ends before it starts" {
+  expect [2, 3, 4, 5, 6].filter(day => window(3, 5).has(day)) == [3, 4, 5]
+  expect not window(5, 3).has(each(2..7))
+}

@@ -1,25 +1,9 @@
 // Compares plans on a calendar of eight days with a search through every set of days.
 import random
-import visits { BookedOnUnavailableDay, Leeway, Plan, Unserved, Window }
+import visits { BookedOnUnavailableDay, Leeway, Plan, Window }
+import ./cases { Case, count_inside, expect_right_members }
 
 const day_count = 8
-
-// The calendar's days start at `origin`.
-data Case { origin: Int, windows: List<Window>, booked: List<Int>, unavailable: List<Int> }
-
-fn Case.days(self) -> List<Int> { List.filled_by(day_count, offset => @origin + offset) }
-
-fn count_inside(days: [Int], window: Window) -> Size {
-  days.count(day => window.first <= day <= window.last)
-}
-
-fn Case.available_days(self, window: Window) -> Size {
-  count_inside(@days().filter(day => not @unavailable.has(day)), window)
-}
-
-fn Case.visits_due(self, window: Window) -> Size {
-  if @available_days(window) >= window.needs { window.needs } else { 0 }
-}
 
 // Every set of visit days that keeps the bookings, avoids the closed days and serves all it can.
 fn Case.schedules(self) -> List<List<Int>> {
@@ -49,25 +33,6 @@ fn expect_best_days(case: Case, plan: Plan) {
   }))
 }
 
-fn expect_right_members(case: Case, plan: Plan) {
-  var members = Map.of(plan.visits, visit => (visit.day, List<Size>()))
-  var unserved = List<Unserved>()
-  for item, window in case.windows {
-    available_days = case.available_days(window)
-    if available_days < window.needs { unserved.push(Unserved { item, available_days }) }
-
-    // An item takes booked visits first, and of each kind the latest.
-    var days = members.keys().filter(day => window.first <= day <= window.last)
-    days.sort_by(day => (case.booked.has(day), day))
-    for day in days.last_items(case.visits_due(window)) {
-      members.get_or_insert(day, []).push(item)
-    }
-  }
-
-  expect plan.visits.map(visit => visit.members) == members.values()
-  expect plan.unserved == unserved
-}
-
 fn expect_right_leeway(case: Case, plan: Plan) {
   schedules = case.schedules()
   for visit in plan.visits {
@@ -84,7 +49,7 @@ fn expect_right_leeway(case: Case, plan: Plan) {
 }
 
 fn expect_agreement(case: Case) {
-  if case.booked.filter(day => case.unavailable.has(day)).min() is some(day) {
+  if case.earliest_clash() is some(day) {
     expect visits.plan(case.windows, case.booked, case.unavailable) fails BookedOnUnavailableDay {
       day,
     }
@@ -121,7 +86,7 @@ test "random plans agree with a full search, around zero and at both ends of Int
     windows = List.filled_by(rng.below(7), _ => random_window(edit rng, origin))
     booked = random_days(edit rng, origin)
     unavailable = random_days(edit rng, origin)
-    expect_agreement(Case { origin, windows, booked, unavailable })
+    expect_agreement(Case { origin, day_count, windows, booked, unavailable })
   }
 }
 
@@ -136,6 +101,7 @@ test "generated plans agree with a full search" (
   is_booked = Map.of_pairs(marks)
   expect_agreement(Case {
     origin: 0,
+    day_count,
     windows: items.map(((first, last, needs)) => Window { first, last, needs }),
     booked: is_booked.filter_map((day, booked) => if booked { Int(day) } else { none }),
     unavailable: is_booked.filter_map((day, booked) => if booked { none } else { Int(day) }),
