@@ -1,7 +1,7 @@
 // Plans inputs of a million windows or days, in the shapes that would make a simpler planner take
 // quadratic time, and checks each answer.
 import random
-import visits { Window }
+import visits { Plan, Window }
 
 const size = 1_000_000
 
@@ -24,7 +24,24 @@ fn run(name: Str, windows: [Window], booked: [Int] = [], unavailable: [Int] = []
   }
 
   if received != windows.map(window => Int(window.needs)) { panic("{name}: an item lacks visits") }
+  check_moves(name, plan)
   plan.added_count()
+}
+
+// Asks about every visit, which would take quadratic time if each had to be looked for in turn.
+fn check_moves(name: Str, plan: Plan) {
+  start = Clock.monotonic()
+  for visit in plan.visits {
+    if not plan.can_move(visit, visit.leeway.earliest) {
+      panic("{name}: the visit on day {visit.day} can't use its leeway")
+    }
+  }
+
+  if not plan.can_move_all(plan.visits.map(visit => visit.day)) {
+    panic("{name}: the visits can't all stay")
+  }
+
+  Console.print("{name}: moves checked in {(Clock.monotonic() - start).ms()} ms")
 }
 
 fn expect_added(count: Size, expected: Size) {
