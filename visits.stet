@@ -282,15 +282,7 @@ fn all_visits(
   }
 
   var visits = visits_on(booked_days, needs.booked, taken_days, is_booked: true)
-  added = visits_on(added_days, needs.added, taken_days, is_booked: false)
-  prove every visit in added { has_exact_leeway(visit, windows, taken_days) } by {
-    leeway_ignores_needs(visit, needs.added, windows, taken_days)
-  }
-
-  visits.append(added)
-  prove every at, day in added_days { visits[booked_days.size + at].day == day }
-  prove every at, day in booked_days { visits[at].day == day }
-  prove every date: Int { added_by(visits, date) == made_by(added_days, date) }
+  visits.append(visits_on(added_days, needs.added, taken_days, is_booked: false))
   visits.sort_by_int(visit => visit.day)
   visits
 }

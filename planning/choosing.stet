@@ -51,10 +51,13 @@ pub fn fewest_days(windows: [Window], blocked: [Int]) -> List<Int> {
   var chosen = List<Int>()
   for at, window in by_deadline {
     invariant serves_all(chosen, by_deadline[..at], blocked)
+
+    // Days are only ever added, so the window that a day was chosen for goes on pinning it.
     invariant every day in chosen {
       any other in windows { is_pinned_by(other, day, chosen, blocked) }
     }
 
+    // This is why the chosen days are both the fewest and the latest.
     invariant every rival: List<Int> {
       if serves_all(rival, windows, blocked) { is_never_ahead(chosen, rival) }
     }

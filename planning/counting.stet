@@ -52,7 +52,6 @@ pub proof fn disjoint_days_fit(days: [Int], others: [Int], first: Int, last: Int
   if first <= last {
     disjoint_days_fit(days, others, first, last - 1)
     split_within(others, first, last - 1, last)
-    count_one_day(days, last)
   }
 }
 

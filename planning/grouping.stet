@@ -76,8 +76,5 @@ proof fn latest_days_are_a_range(days: [Int], window: Window, end: Int, at: Int)
   require every other in 0..days.size { (days[other] <= window.last) == (other < end) }
   claim is_among_latest(days[at], window, days) == (end - window.needs <= at < end)
 
-  if at < end {
-    prove within(days, days[at], window.last) == end - at
-    if days[at] < window.first { prove within(days, window.first, window.last) < end - at }
-  }
+  if at < end { prove within(days, days[at], window.last) == end - at }
 }

@@ -49,11 +49,5 @@ proof fn last_visit_adds_its_day(days: [Int], visits: [Visit], item: Size, first
     == days_served(item, first, last, days, visits[..at])
       + Int(visits[at].members.has(item) and first <= days[at] <= last)
 
-  if first <= last {
-    last_visit_adds_its_day(days, visits, item, first, last - 1)
-    prove not is_served_on(days[at], item, days, visits[..at])
-    prove is_served_on(last, item, days, visits)
-      == (is_served_on(last, item, days, visits[..at])
-        or (last == days[at] and visits[at].members.has(item)))
-  }
+  if first <= last { last_visit_adds_its_day(days, visits, item, first, last - 1) }
 }

@@ -1,4 +1,4 @@
-// Lemmas that carry facts about day lists over to the caller's own lists.
+// Lemmas that carry facts about day lists over to the caller's own lists, and to the visits.
 part of visits
 
 proof fn free_days_are_available(closed_days: [Int], unavailable: [Int], first: Int, last: Int) {
@@ -35,21 +35,6 @@ spec fn has_exact_leeway(visit: Visit, windows: [Window], taken_days: [Int]) -> 
   }
 
   leeway_module.is_exact(visit.leeway, visit.day, visit.members, windows, taken_days)
-}
-
-proof fn leeway_ignores_needs(
-  visit: Visit,
-  shares: [Window],
-  windows: [Window],
-  taken_days: [Int],
-) {
-  require have_same_days(shares, windows), has_exact_leeway(visit, shares, taken_days)
-  claim has_exact_leeway(visit, windows, taken_days)
-
-  prove every day: Int {
-    leeway_module.suits_all(day, visit.members, shares)
-      == leeway_module.suits_all(day, visit.members, windows)
-  }
 }
 
 // Whether the two lists differ only in how many visits each window needs.
@@ -96,23 +81,6 @@ proof fn booked_then_latest(
   require every visit in visits { has_its_share(visit, needs, booked_days, added_days) }
 
   claim takes_preferred_visits(visits, item, booked)
-
-  prove every used in visits {
-    every spare in visits {
-      if used.members.has(item) and not spare.members.has(item) and is_inside(spare.day, booked) {
-        is_preferred(used, spare)
-      }
-    }
-  } by {
-    prove within(booked_days, spare.day, booked.last)
-      <= within(booked_days, booked.first, booked.last)
-    prove used.is_booked or within(added_days, used.day, booked.last) >= 1
-    if used.day <= spare.day {
-      prove within(booked_days, spare.day, booked.last)
-        <= within(booked_days, used.day, booked.last)
-      prove within(added_days, spare.day, booked.last) <= within(added_days, used.day, booked.last)
-    }
-  }
 }
 
 // The window that pins an added visit's day is one of its members, and has no free day after it.
@@ -142,9 +110,6 @@ proof fn pinned_visit_stays(
     }
   } by {
     counting.disjoint_days_fit(added_days, blocked_days, visit.day, share.last)
-    prove visit.members.has(item)
     prove visit.day <= visit.leeway.latest <= share.last
-    counting.union_has(taken_days, blocked_days, added_days, visit.leeway.latest)
-    prove taken_days.has(visit.leeway.latest)
   }
 }
