@@ -7,6 +7,9 @@
   visit is added for its sake.
 - **Must an item's visits be spread out?** The spec only says "distinct", so they may be on
   consecutive days.
+- **Should every visit be able to use all of its leeway at once?** For now a leeway is as wide as
+  it can be with the other visits left in place, so two may overlap, and several moves have to be
+  checked together by `can_move_all`.
 
 ## Rules that must always hold
 1. Every served item gets exactly the visits that it needs, on different days inside its window.
@@ -16,10 +19,10 @@
 5. An item goes unserved only if its window has too few available days, and then it's named.
 6. A move that the plan allows never costs an item a visit, whether it's one visit's, by `can_move`,
    or several at once, by `can_move_all`.
+7. A plan lets only its own visits move, and never one that differs from them, as an earlier plan's
+   may.
 
 ## Other rules that a user would notice
-- An item whose window has more visits than it needs takes booked ones first, and of each kind the
-  latest.
 - A booked visit that serves nothing stays in the plan, with no members.
 - A window that ends before it starts has no days, so its item is named as unserved.
 - An item that needs no visits is in no visit, and is never named as unserved.

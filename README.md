@@ -66,25 +66,44 @@ check one that comes from outside.
 
 ## What's proved
 
-For every input, by the claims on `plan` in visits.stet, whose terms are in rules.stet:
+For every input, by the claims in visits.stet, whose terms are in rules.stet:
 
 - Every item with enough available days gets exactly the visits that it needs, on different days
   inside its window. Every other item gets none, and is named in `unserved`.
+- An item whose window has more visits than it needs takes booked ones first, and of each kind the
+  latest.
 - No visit is on an unavailable day.
 - Every booked visit is in the plan, on its own day.
-- No choice of days serves those items with fewer added visits.
-- `can_move` allows a visit its own day. It allows an added visit another day exactly when that day
-  is available, has no visit and is inside every member's window. The leeway's ends are the first
-  and last of the days that it allows.
-- `plan` fails exactly when a booked day is unavailable. Otherwise it returns a plan, and never
-  panics or loops forever, as long as memory lasts.
+- No choice of days serves those items with fewer added visits, and every added visit has a member.
+- Each added visit is as late as it can be: by every date, any other choice of days that serves
+  those items has added at least as many. No visit has room to slide later.
+- `can_move` allows each of the plan's visits its own day. It allows an added visit another day
+  exactly when that day is available, has no visit and is inside every member's window. The
+  leeway's ends are the first and last of the days that it allows.
+- `can_move` allows no day to a `Visit` that isn't equal to one of the plan's.
+- `can_move_all` is true exactly when there's a day for each visit, `can_move` allows each one, and
+  no two are the same. After those moves, every served item still has all its visits on different
+  days inside its window, none is on an unavailable day, and no booked one has moved.
+- `plan` fails exactly when a booked day is unavailable, and names the earliest such day. Otherwise
+  it returns a plan, and never panics or loops forever, as long as memory lasts.
+
+### Where the proofs stop
+
+- A plan knows only the lists that it was made from, and asking about a move doesn't record it. So
+  give `can_move_all` every move since the plan was made. If a window, a booking or a closure
+  changes, make a new plan.
+- Moves that `can_move_all` refuses may still be harmless. It never gives a visit a day that another
+  has in the plan, even if that one is leaving.
+- Nothing is proved about time or memory.
 
 ## What's only tested
 
-By comparing thousands of small plans with a search through every set of days:
+- Speed. test/large.stet plans inputs of a million windows or days, checks the answers, asks about
+  each visit's moves and prints how long it all took. It sets no time limit of its own.
+- `Window.has`, the failure's message and the demo's output, by examples.
 
-- Each added visit is as late as it can be.
-- Which visits an item gets when its window has more than it needs.
-- Which day the failure names.
+In case a claim is worded wrongly, the tests also compare thousands of plans on a calendar of 8 days
+with a search through every set of days, and hundreds on one of 200 days with a planner that walks
+it a day at a time.
 
-test/large.stet plans inputs of a million windows or days, and prints how long each took.
+No rule depends on a check at run time.
