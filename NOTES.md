@@ -19,8 +19,7 @@
 5. An item goes unserved only if its window has too few available days, and then it's named.
 6. A move that the plan allows never costs an item a visit, whether it's one visit's, by `can_move`,
    or several at once, by `can_move_all`.
-7. A plan lets only its own visits move, and never one that differs from them, as an earlier plan's
-   may.
+7. `can_move` refuses any visit that isn't in the plan, such as an outdated one from an earlier plan.
 
 ## Other rules that a user would notice
 - A booked visit that serves nothing stays in the plan, with no members.
