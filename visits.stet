@@ -86,7 +86,14 @@ pub fn plan(windows: [Window], booked: [Int] = [], unavailable: [Int] = []) -> P
     }
   }
 
-  // Nor does any put a visit off for longer: by every date, it has added at least as many.
+  // Some choice adds exactly as many, so `would_do` can't meet that claim by allowing none.
+  claim if succeeds {
+    any extra: List<Int> {
+      would_do(extra, windows, booked, unavailable) and extra.size == result.added_count()
+    }
+  }
+
+  // No choice puts a visit off for longer: by every date, it has added at least as many.
   claim if succeeds {
     every extra: List<Int> {
       if would_do(extra, windows, booked, unavailable) {
@@ -168,6 +175,16 @@ pub fn plan(windows: [Window], booked: [Int] = [], unavailable: [Int] = []) -> P
     }
 
     prove choosing.serves_all(extra, needs.added, blocked_days)
+  }
+
+  prove would_do(added_days, windows, booked, unavailable) by {
+    prove every item, window in windows {
+      range_list(window.first, window.last + 1).count(day => booked.has(day) or added_days.has(day))
+        >= visits_due(window, unavailable)
+    } by {
+      prove within(added_days, window.first, window.last) >= needs.added[item].needs
+      visit_days_add_up(booked_days, booked, added_days, window.first, window.last)
+    }
   }
 
   taken_days = day_list.union(blocked_days, added_days)

@@ -18,14 +18,18 @@ proof fn free_days_are_available(closed_days: [Int], unavailable: [Int], first: 
 proof fn visit_days_add_up(booked_days: [Int], booked: [Int], extra: [Int], first: Int, last: Int) {
   require is_ascending(booked_days), is_ascending(extra)
   require every day in booked { booked_days.has(day) }
+  require every day in booked_days { booked.has(day) }
+  require every day in extra { not booked.has(day) }
   decreases last - first + 1
   claim range_list(first, last + 1).count(day => booked.has(day) or extra.has(day))
-    <= within(booked_days, first, last) + within(extra, first, last)
+    == within(booked_days, first, last) + within(extra, first, last)
 
   if first <= last {
     visit_days_add_up(booked_days, booked, extra, first, last - 1)
     counting.split_within(booked_days, first, last - 1, last)
     counting.count_one_day(booked_days, last)
+    counting.split_within(extra, first, last - 1, last)
+    counting.count_one_day(extra, last)
   }
 }
 
