@@ -99,7 +99,7 @@ For every input, by the claims in visits.stet, whose terms are in rules.stet:
 ## What's only tested
 
 - Speed. test/large.stet plans inputs of a million windows or days, checks the answers, asks about
-  each visit's moves and prints how long it all took. It sets no time limit of its own.
+  each visit's moves, and fails if planning one input or checking its moves takes over 20 seconds.
 - `Window.has`, the failure's message and the demo's output, by examples.
 
 In case a claim is worded wrongly, the tests also compare thousands of plans on a calendar of 8 days

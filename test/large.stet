@@ -1,17 +1,23 @@
 // Plans inputs of a million windows or days, in the shapes that would make a simpler planner take
-// quadratic time, and checks each answer.
+// quadratic time, and checks each answer and how long it took.
 import random
 import visits { Plan, Window }
 
 const size = 1_000_000
 
+// Each step takes under a second. This leaves room for a slow machine, but not for quadratic time.
+const time_limit = 20s
+
+fn expect_in_time(step: Str, elapsed: Duration) {
+  Console.print("{step} in {elapsed.ms()} ms")
+  if elapsed > time_limit { panic("{step}, but in more than {time_limit}") }
+}
+
 // Returns the number of added visits, after checking that the plan serves every item.
 fn run(name: Str, windows: [Window], booked: [Int] = [], unavailable: [Int] = []) -> Size {
   start = Clock.monotonic()
   plan = visits.plan(windows, booked, unavailable)
-  Console.print(
-    "{name}: {plan.added_count()} visits added in {(Clock.monotonic() - start).ms()} ms"
-  )
+  expect_in_time("{name}: {plan.added_count()} visits added", Clock.monotonic() - start)
 
   closed = Set.of(unavailable)
   var received = List.filled(windows.size, 0)
@@ -41,7 +47,7 @@ fn check_moves(name: Str, plan: Plan) {
     panic("{name}: the visits can't all stay")
   }
 
-  Console.print("{name}: moves checked in {(Clock.monotonic() - start).ms()} ms")
+  expect_in_time("{name}: moves checked", Clock.monotonic() - start)
 }
 
 fn expect_added(count: Size, expected: Size) {
@@ -76,4 +82,10 @@ fn main() {
   // Each leeway starts at the far end of a long run of bookings.
   daily = [Window { first: 0, last: Int.max_value(), needs: size * 2 }]
   expect_added(run("many bookings", daily, booked: closure), size)
+
+  // Every booking has to be looked for among as many closed days.
+  pairs = List.filled_by(size / 2, n => Window { first: n * 2, last: n * 2 + 1 })
+  even_days = closure.filter(day => day % 2 == 0)
+  odd_days = closure.filter(day => day % 2 == 1)
+  expect_added(run("bookings between closures", pairs, even_days, odd_days), 0)
 }
