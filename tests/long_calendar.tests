@@ -107,3 +107,10 @@ test "long plans agree with a walk through the calendar, around zero and at both
   var rng = random.new(origin)
   for _ in 0..200 { expect_agreement(origin, edit rng) }
 }
+
+// The test above always tries the same plans. `stet test --for` keeps finding new ones for this.
+test "a long plan from any seed agrees with a walk through the calendar" (seed: u64) {
+  set_time_limit(120s)
+  var rng = random.new(seed)
+  expect_agreement(-100, edit rng)
+}
