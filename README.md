@@ -49,7 +49,7 @@ does the same with calendar dates. Build it with `stet build demo/main.stet -o t
 | `plan.unserved` | Each `item` whose window has too few available days, with its `available_days`. |
 | `plan.added_count()` | How many visits are left to book. |
 | `plan.can_move(visit, day)` | Whether the visit could be on that day and serve the same items, if no other moves. It's false for a visit that isn't in `plan.visits`, such as one from an earlier plan that has since changed. |
-| `plan.can_move_all(days)` | Whether the visits could all move at once, each to the day at its position in `days`. Give one that stays its own day. |
+| `plan.can_move_all(days)` | Whether `can_move` allows each visit the day at its position in `days`, and no two days are the same. Give one that stays its own day. |
 
 **Leeway** is the `earliest` and `latest` day on which a visit could serve the same items, with the
 other visits left where they are. A day between the two may be unavailable or have another visit, so
@@ -58,11 +58,13 @@ booked visit has none.
 
 **To move more than one visit, ask `can_move_all`.** Leeways can overlap. If a window from 1 to 9
 needs two visits, `can_move` allows each of them day 5, but moving both would leave the item one
-visit. So `plan.can_move_all([5, 5])` is false, and `plan.can_move_all([4, 5])` is true.
+visit. So `plan.can_move_all([5, 5])` is false, and `plan.can_move_all([4, 5])` is true. No visit may take
+a day that another has in the plan, even if that one is leaving. These two are on days 8 and 9, so
+`plan.can_move_all([7, 8])` is false, though it would be harmless.
 
 **Size.** Time and memory grow with the lists and with the total number of visits needed, and not
 with the windows' widths. A million windows take about a second. No limit is set on `needs`, so
-check one that comes from outside.
+check one that comes from outside: an item that's given ten million visits takes about 1.5 GB.
 
 ## What's proved
 
@@ -92,8 +94,7 @@ For every input, by the claims in visits.stet, whose terms are in rules.stet:
 - A plan knows only the lists that it was made from, and asking about a move doesn't record it. So
   give `can_move_all` every move since the plan was made. If a window, a booking or a closure
   changes, make a new plan.
-- Moves that `can_move_all` refuses may still be harmless. It never gives a visit a day that another
-  has in the plan, even if that one is leaving.
+- Moves that `can_move_all` refuses may still be harmless, as `[7, 8]` is above.
 - Nothing is proved about time or memory.
 
 ## What's only tested

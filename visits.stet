@@ -234,8 +234,8 @@ pub fn Plan.can_move(self, visit: Visit, day: Int) -> Bool {
   @has_room(visit, day) and @has_visit(visit)
 }
 
-// Whether every visit could move at once, each to the day at its own position in `days`. Asking
-// `can_move` about each isn't enough, since it may allow two of them the same day.
+// Whether `can_move` allows each visit the day at its own position in `days`, and no two are the
+// same. Such moves are safe together. No visit may take another's day, even if that one is leaving.
 pub fn Plan.can_move_all(self, days: [Int]) -> Bool {
   claim result
     == (days.size == @visits.size
