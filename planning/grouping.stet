@@ -76,5 +76,6 @@ proof fn latest_days_are_a_range(days: [Int], window: Window, end: Int, at: Int)
   require every other in 0..days.size { (days[other] <= window.last) == (other < end) }
   claim is_among_latest(days[at], window, days) == (end - window.needs <= at < end)
 
+  // The days from this one to the window's end are those at the positions up to `end`.
   if at < end { prove within(days, days[at], window.last) == end - at }
 }

@@ -28,8 +28,6 @@ proof fn visit_days_add_up(booked_days: [Int], booked: [Int], extra: [Int], firs
     visit_days_add_up(booked_days, booked, extra, first, last - 1)
     counting.split_within(booked_days, first, last - 1, last)
     counting.count_one_day(booked_days, last)
-    counting.split_within(extra, first, last - 1, last)
-    counting.count_one_day(extra, last)
   }
 }
 
