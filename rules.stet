@@ -105,6 +105,20 @@ pub spec fn could_be_on(
       and every item in visit.members { item < windows.size and is_inside(day, windows[item]) })
 }
 
+// Whether the visits could all move at once, each to the day at its position in `days`.
+pub spec fn could_all_be_on(
+  days: [Int],
+  visits: [Visit],
+  windows: [Window],
+  unavailable: [Int],
+) -> Bool {
+  days.size == visits.size and are_distinct(days) and every at, visit in visits {
+    (days[at] == visit.day or not visit.is_booked)
+      and not unavailable.has(days[at])
+      and every item in visit.members { item < windows.size and is_inside(days[at], windows[item]) }
+  }
+}
+
 // Whether the item has a visit on `day`, once each visit is on the day at its position in `days`.
 pub spec fn is_served_on(day: Int, item: Size, days: [Int], visits: [Visit]) -> Bool {
   any at, visit in visits { days.get(at) == day and visit.members.has(item) }

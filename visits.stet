@@ -16,7 +16,7 @@ import ./planning/day_list
 import ./planning/grouping
 import ./planning/leeway as leeway_module
 import ./planning/needs as needs_module { Needs }
-import ./planning/window as window_module
+import ./planning/window as window_module { Span }
 
 part rules, planning/plan_proof, planning/move_proof
 
@@ -33,10 +33,15 @@ pub data Visit { day: Int, is_booked: Bool, members: List<Size>, leeway: Leeway 
 pub type Plan {
   pub readonly visits: List<Visit>,
   pub readonly unserved: List<Unserved>,
+  closed_days: List<Int>,
   taken_days: List<Int>,
+
+  // For each visit, the days that are inside all its members' windows.
+  overlaps: List<Span>,
 }
   claim has_one_visit_a_day(@visits)
-  claim is_ascending(@taken_days)
+  claim is_ascending(@closed_days) and is_ascending(@taken_days)
+  claim @overlaps.size == @visits.size
 
 // Such a visit can neither stay nor move, so the caller has to decide which of the two is wrong.
 pub data BookedOnUnavailableDay { day: Int }
@@ -132,6 +137,12 @@ pub fn plan(windows: [Window], booked: [Int] = [], unavailable: [Int] = []) -> P
     }
   }
 
+  claim if succeeds {
+    every days: List<Int> {
+      result.can_move_all(days) == could_all_be_on(days, result.visits, windows, unavailable)
+    }
+  }
+
   // However many visits move at once, no booking is lost and no item loses a visit.
   claim if succeeds {
     every days: List<Int> {
@@ -210,7 +221,8 @@ pub fn plan(windows: [Window], booked: [Int] = [], unavailable: [Int] = []) -> P
     pinned_visit_stays(visit, windows, needs.added, added_days, blocked_days, taken_days)
   }
 
-  planned = Plan { visits, unserved: needs.unserved, taken_days }
+  overlaps = visits.map(visit => leeway_module.overlap(visit.members, windows))
+  planned = Plan { visits, unserved: needs.unserved, closed_days, taken_days, overlaps }
   prove every days: List<Int> {
     if planned.can_move_all(days) {
       is_harmless_move(days, planned.visits, windows, booked, unavailable)
@@ -234,17 +246,14 @@ pub fn Plan.can_move(self, visit: Visit, day: Int) -> Bool {
   @has_room(visit, day) and @has_visit(visit)
 }
 
-// Whether `can_move` allows each visit the day at its own position in `days`, and no two are the
-// same. Such moves are safe together. No visit may take another's day, even if that one is leaving.
+// Whether every visit could be on the day at its own position in `days`, and serve the same items.
+// One may take a day that another is leaving, so these moves are safe only when all are made.
 pub fn Plan.can_move_all(self, days: [Int]) -> Bool {
-  claim result
-    == (days.size == @visits.size
-      and are_distinct(days)
-      and every at, visit in @visits { @can_move(visit, days[at]) })
-
   if days.size != @visits.size { return false }
-  for at, visit in @visits {
-    if not @has_room(visit, days[at]) { return false }
+  for at, day in days {
+    if day == @visits[at].day { continue }
+    if @visits[at].is_booked or day_list.has(@closed_days, day) { return false }
+    if not (@overlaps[at].first <= day <= @overlaps[at].last) { return false }
   }
 
   not day_list.has_repeat(days)

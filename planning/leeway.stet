@@ -1,7 +1,7 @@
 // Works out how far a visit can slide.
 import ./counting { is_ascending }
 import ./day_list
-import ./window { Window }
+import ./window { Span, Window }
 
 // The first and last days on which a visit could serve the same items. Both ends are days that it
 // can really have, but a day between them may be unavailable or have another visit.
@@ -34,17 +34,29 @@ pub spec fn is_exact(
     }
 }
 
-// The leeway of a visit on `day` that serves the windows at the positions in `members`. The day
-// list `taken` has the unavailable days and those of all the visits.
-pub fn of(day: Int, members: [Size], windows: [Window], taken: [Int]) -> Leeway {
-  proved require is_ascending(taken), suits_all(day, members, windows)
-  claim is_exact(result, day, members, windows, taken)
+// The days that are inside all the windows at the positions in `members`.
+pub fn overlap(members: [Size], windows: [Window]) -> Span {
+  proved require every item in members { item < windows.size }
+  claim every day: Int {
+    (result.first <= day <= result.last) == suits_all(day, members, windows)
+  }
 
   var first = Int.min_value(), last = Int.max_value()
   for item in members {
     first = max(first, windows[item].first)
     last = min(last, windows[item].last)
   }
+
+  Span { first, last }
+}
+
+// The leeway of a visit on `day` that serves the windows at the positions in `members`. The day
+// list `taken` has the unavailable days and those of all the visits.
+pub fn of(day: Int, members: [Size], windows: [Window], taken: [Int]) -> Leeway {
+  proved require is_ascending(taken), suits_all(day, members, windows)
+  claim is_exact(result, day, members, windows, taken)
+
+  Span { first, last } = overlap(members, windows)
 
   // If no day on one side is free, the visit's own day is the limit there.
   Leeway {

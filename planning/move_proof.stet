@@ -1,4 +1,4 @@
-// Why moves that are harmless one at a time are harmless together, if they're to different days.
+// Why the moves that `can_move_all` allows are harmless.
 part of visits
 
 proof fn distinct_moves_are_harmless(
@@ -17,7 +17,7 @@ proof fn distinct_moves_are_harmless(
     visits_received(visits, item) == visits_due(window, unavailable)
   }
 
-  require every at, visit in visits { could_be_on(days[at], visit, visits, windows, unavailable) }
+  require could_all_be_on(days, visits, windows, unavailable)
   claim is_harmless_move(days, visits, windows, booked, unavailable)
 
   prove every item, window in windows {

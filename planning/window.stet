@@ -3,3 +3,6 @@
 pub data Window { first: Int, last: Int, needs: Size = 1 }
 
 pub fn Window.has(self, day: Int) -> Bool { @first <= day <= @last }
+
+// The days from `first` to `last`, inclusive.
+pub data Span { first: Int, last: Int }

@@ -45,3 +45,28 @@ pub fn expect_right_members(case: Case, plan: Plan) {
   expect plan.visits.map(visit => visit.members) == members.values()
   expect plan.unserved == unserved
 }
+
+// The days of the item's visits, once each visit is on the day at its position in `days`.
+pub fn days_of(item: Size, plan: Plan, days: [Int]) -> List<Int> {
+  var own = List<Int>()
+  for at, visit in plan.visits {
+    if visit.members.has(item) { own.push(days[at]) }
+  }
+
+  own
+}
+
+// Whether the visits could all move to `days`, which has a day for each of them.
+pub fn Case.allows(self, plan: Plan, days: [Int]) -> Bool {
+  if Set.of(days).size != days.size or days.any(day => @unavailable.has(day)) { return false }
+  for at, visit in plan.visits {
+    if @booked.has(visit.day) and days[at] != visit.day { return false }
+  }
+
+  for item, window in @windows {
+    own = days_of(item, plan, days)
+    if count_inside(own, window) != own.size { return false }
+  }
+
+  true
+}

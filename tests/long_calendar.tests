@@ -39,11 +39,15 @@ fn expect_right_moves(case: Case, plan: Plan, edit rng: random.Rng) {
     expect case.days().filter(day => plan.can_move(visit, day)) == days
     expect visit.leeway == Leeway { earliest: days[0], latest: days[days.size - 1] }
 
-    var proposed = moved
-    proposed[at] = days[rng.below(days.size)]
-    is_free = proposed.count(day => day == proposed[at]) == 1
-    expect plan.can_move_all(proposed) == is_free
-    if is_free { moved = proposed }
+    // One day is from the visit's own choices, and one is a little earlier, whatever is there.
+    nearby = case.origin + max(visit.day - case.origin - rng.below(4), 0)
+    for day in [days[rng.below(days.size)], nearby] {
+      var proposed = moved
+      proposed[at] = day
+      is_allowed = case.allows(plan, proposed)
+      expect plan.can_move_all(proposed) == is_allowed
+      if is_allowed { moved = proposed }
+    }
   }
 
   var served_days = List.filled(case.windows.size, Set<Int>())

@@ -48,6 +48,20 @@ fn expect_right_leeway(case: Case, plan: Plan) {
   }
 }
 
+// Tries every two days for every two visits that are next to each other.
+fn expect_right_joint_moves(case: Case, plan: Plan) {
+  for at in 1..plan.visits.size {
+    var moved = plan.visits.map(visit => visit.day)
+    for earlier in case.days() {
+      for later in case.days() {
+        moved[at - 1] = earlier
+        moved[at] = later
+        expect plan.can_move_all(moved) == case.allows(plan, moved)
+      }
+    }
+  }
+}
+
 fn expect_agreement(case: Case) {
   if case.earliest_clash() is some(day) {
     expect visits.plan(case.windows, case.booked, case.unavailable) fails BookedOnUnavailableDay {
@@ -61,6 +75,7 @@ fn expect_agreement(case: Case) {
   expect_best_days(case, plan)
   expect_right_members(case, plan)
   expect_right_leeway(case, plan)
+  expect_right_joint_moves(case, plan)
 }
 
 fn random_days(edit rng: random.Rng, origin: Int) -> List<Int> {

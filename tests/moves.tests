@@ -52,13 +52,22 @@ test "visits can move together to different days, in either order, or stay" {
   expect visits.plan([]).can_move_all([])
 }
 
-test "moving together allows no move that's refused by itself" {
+test "moving together keeps to the bookings, the closures and the windows" {
   plan = visits.plan([Window { first: 1, last: 9, needs: 3 }], booked: [2], unavailable: [6])
   expect plan.can_move_all([2, 4, 5])
   expect not plan.can_move_all([3, 4, 5])  // The booked visit would move.
   expect not plan.can_move_all([2, 4, 6])  // Day 6 is closed.
   expect not plan.can_move_all([2, 0, 5])  // Day 0 is outside the window.
-  expect not plan.can_move_all([2, 7, 8])  // Day 8 is another visit's, even though it's leaving.
+  expect not plan.can_move_all([2, 2, 9])  // Day 2 is the booked visit's.
+  expect not plan.can_move_all([8, 2, 9])  // A booked visit can't trade days either.
+  expect plan.can_move_all([2, 7, 8])
+}
+
+test "a visit may take a day that another is leaving" {
+  plan = visits.plan([Window { first: 7, last: 8 }, Window { first: 3, last: 8, needs: 2 }])
+  expect plan.visits.map(visit => visit.day) == [7, 8]
+  expect plan.can_move_all([6, 7])
+  expect not plan.can_move_all(each([7, 6], [7, 7]))
 }
 
 test "moving together takes one day for each visit" {
