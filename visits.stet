@@ -9,6 +9,7 @@ pub module
 must not panic
 
 import ./planning/choosing
+import ./planning/closures
 import ./planning/counting {
   are_distinct, free_within, is_ascending, is_never_ahead, made_by, within,
 }
@@ -23,6 +24,7 @@ part rules, planning/plan_proof, planning/move_proof
 pub type Window = window_module.Window
 pub type Leeway = leeway_module.Leeway
 pub type Unserved = needs_module.Unserved
+pub type Closure = closures.Closure
 
 // `members` has the items that the visit serves, in ascending order. Only a booked visit can have
 // none. A booked visit's leeway is just its own day.

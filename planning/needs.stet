@@ -1,13 +1,25 @@
 // Decides which items can be served, and how many of each one's visits have to be added.
+import ./closures { Closure }
 import ./counting { free_within, is_ascending, within }
 import ./day_list
 import ./window { Window }
 
-// An item whose window has fewer available days than the visits that it needs.
-pub data Unserved { item: Size, available_days: Size }
+// An item whose window has fewer available days than the visits that it needs, or whose interval
+// can't be kept.
+pub data Unserved {
+  item: Size,
+  available_days: Size,
+
+  // A window can have more days than a Size holds. These are the available ones beyond 2^56.
+  more_available_days: u64 = 0,
+
+  // The earliest closure that has as many days inside the window as the interval, cut to the
+  // window.
+  closure: Closure? = none,
+}
 
 // Each item's window twice: with what it needs of the booked visits, and of the added ones. An
-// unserved item needs nothing of either.
+// unserved item needs nothing of either, and has no interval.
 pub data Needs { booked: List<Window>, added: List<Window>, unserved: List<Unserved> }
 
 // An item uses booked visits first, since they're paid for and have no leeway to lose.
@@ -20,21 +32,44 @@ pub fn divide(windows: [Window], booked_days: [Int], closed_days: [Int]) -> Need
 
   claim lists_short_windows(result.unserved, windows, closed_days, windows.size)
 
+  has_intervals = windows.any(window => window.interval is not none)
+  closure_starts = if has_intervals { closures.starts_by_length(closed_days) } else { [] }
+
   var needs = Needs { booked: [], added: [], unserved: [] }
   for item, window in windows {
-    available = day_list.count_free(closed_days, window.first, window.last)
-    can_serve = available >= window.needs
-    if not can_serve {
-      needs.unserved.push(Unserved { item, available_days: Size(available) })
-    }
+    entry = unserved_entry(item, window, closed_days, closure_starts)
+    served = if entry is none { window } else { Window { ..window, needs: 0, interval: none } }
+    if entry is some(unserved) { needs.unserved.push(unserved) }
 
-    total = if can_serve { window.needs } else { 0 }
-    from_booked = min(total, day_list.count_between(booked_days, window.first, window.last))
-    needs.booked.push(Window { ..window, needs: from_booked })
-    needs.added.push(Window { ..window, needs: total - from_booked })
+    from_booked = min(served.needs, day_list.count_between(booked_days, window.first, window.last))
+    needs.booked.push(Window { ..served, needs: from_booked })
+    needs.added.push(Window { ..served, needs: served.needs - from_booked })
   }
 
   needs
+}
+
+// Returns none if the item can be served.
+fn unserved_entry(
+  item: Size,
+  window: Window,
+  closed_days: [Int],
+  closure_starts: [List<Int>],
+) -> Unserved? {
+  available = day_list.count_free(closed_days, window.first, window.last)
+  var can_serve = available >= window.needs
+  var closure: Closure? = none
+  if window.interval is some(interval) {
+    if interval >= 1 {
+      closure = closures.earliest(window, interval, closed_days, closure_starts)
+    }
+
+    if interval < 1 or closure is not none { can_serve = false }
+  }
+
+  if can_serve { return none }
+  available_days = Size(min(available, Size.largest()))
+  Unserved { item, available_days, more_available_days: u64(available - available_days), closure }
 }
 
 pub spec fn is_divided(

@@ -1,6 +1,9 @@
 // The days on which an item may be served, from `first` to `last` inclusive, and how many visits
 // it needs in that time. If `last` is before `first`, the window has no days.
-pub data Window { first: Int, last: Int, needs: Size = 1 }
+//
+// With an `interval`, every run of that many days inside the window has to hold one of the item's
+// visits, and `needs` is only a minimum.
+pub data Window { first: Int, last: Int, needs: Size = 1, interval: Int? = none }
 
 pub fn Window.has(self, day: Int) -> Bool { @first <= day <= @last }
 
