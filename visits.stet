@@ -15,6 +15,7 @@ import ./planning/counting {
 }
 import ./planning/day_list
 import ./planning/grouping
+import ./planning/joining
 import ./planning/leeway as leeway_module
 import ./planning/needs as needs_module { Needs }
 import ./planning/window as window_module { Span }
@@ -175,7 +176,7 @@ pub fn plan(windows: [Window], booked: [Int] = [], unavailable: [Int] = []) -> P
     counting.disjoint_days_fit(booked_days, closed_days, window.first, window.last)
   }
 
-  added_days = choosing.fewest_days(needs.added, blocked_days)
+  added_days = choosing.fewest_days(needs.added, booked_days, blocked_days)
   prove every extra: List<Int> {
     if would_do(extra, windows, booked, unavailable) {
       added_days.size <= extra.size and is_never_ahead(added_days, extra)
@@ -210,7 +211,8 @@ pub fn plan(windows: [Window], booked: [Int] = [], unavailable: [Int] = []) -> P
     counting.union_has(taken_days, blocked_days, added_days, day)
   }
 
-  visits = all_visits(windows, needs, booked_days, added_days, taken_days)
+  own_days = days_by_item(windows, needs, booked_days, added_days)
+  visits = all_visits(windows, needs, own_days, booked_days, added_days, taken_days)
   prove every item, window in windows { takes_preferred_visits(visits, item, window) } by {
     booked_then_latest(visits, needs, booked_days, added_days, item)
   }
@@ -274,10 +276,28 @@ fn Plan.has_visit(self, visit: Visit) -> Bool {
   at < @visits.size and @visits[at] == visit
 }
 
+// The days of each served item that has an interval. Every other item's list is empty.
+fn days_by_item(
+  windows: [Window],
+  needs: Needs,
+  booked_days: [Int],
+  added_days: [Int],
+) -> List<List<Int>> {
+  var own_days = List.filled(windows.size, List<Int>())
+  for item, window in windows {
+    if needs.added[item].interval is not none {
+      own_days[item] = joining.days_for(window, booked_days, added_days)
+    }
+  }
+
+  own_days
+}
+
 // Makes the booked and the added visits, and puts them in order of their days.
 fn all_visits(
   windows: [Window],
   needs: Needs,
+  own_days: [List<Int>],
   booked_days: [Int],
   added_days: [Int],
   taken_days: [Int],
@@ -309,14 +329,20 @@ fn all_visits(
     visits_received(result, item) == needs.booked[item].needs + needs.added[item].needs
   }
 
-  var visits = visits_on(booked_days, needs.booked, taken_days, is_booked: true)
-  visits.append(visits_on(added_days, needs.added, taken_days, is_booked: false))
+  var visits = visits_on(booked_days, needs.booked, own_days, taken_days, is_booked: true)
+  visits.append(visits_on(added_days, needs.added, own_days, taken_days, is_booked: false))
   visits.sort_by_int(visit => visit.day)
   visits
 }
 
 // Makes a visit for each of the days, and gives each window as many of them as it needs.
-fn visits_on(days: [Int], windows: [Window], taken_days: [Int], is_booked: Bool) -> List<Visit> {
+fn visits_on(
+  days: [Int],
+  windows: [Window],
+  own_days: [List<Int>],
+  taken_days: [Int],
+  is_booked: Bool,
+) -> List<Visit> {
   proved require is_ascending(days), is_ascending(taken_days)
   proved require has_enough_days(days, windows)
   claim result.size == days.size
@@ -333,7 +359,7 @@ fn visits_on(days: [Int], windows: [Window], taken_days: [Int], is_booked: Bool)
   claim every item, window in windows { visits_received(result, item) == window.needs }
 
   var visits = List<Visit>()
-  groups = grouping.members_by_day(windows, days)
+  groups = grouping.members_by_day(windows, own_days, days)
   spec all_groups = groups
   for at, members in take groups {
     invariant visits.size == at

@@ -3,8 +3,13 @@
 // The windows are taken in order of their last days, and one that's short of visits gets the latest
 // free days that it has. No window still to come ends sooner, so a later day is at least as useful
 // to all of them as an earlier one.
+//
+// Each run of days that an interval needs a visit in is one more such window. There may be far too
+// many to list, so a heap holds just the next one of each item, and those that a visit is already
+// known to be in are skipped.
 import ./counting { are_disjoint, free_within, is_ascending, is_never_ahead, made_by, within }
 import ./day_list
+import ./intervals { Due }
 import ./window { Window }
 
 part choosing_proof
@@ -23,8 +28,9 @@ pub spec fn is_pinned_by(window: Window, day: Int, days: [Int], blocked: [Int]) 
     and every later in day..=window.last { blocked.has(later) or days.has(later) }
 }
 
-// Returns a day list that avoids the day list `blocked`.
-pub fn fewest_days(windows: [Window], blocked: [Int]) -> List<Int> {
+// Returns a day list that avoids the day list `blocked`. The `booked` days are among those. They
+// count toward an interval, but a window's `needs` are all to be added.
+pub fn fewest_days(windows: [Window], booked: [Int], blocked: [Int]) -> List<Int> {
   proved require is_ascending(blocked)
   proved require every window in windows {
     window.needs <= free_within(blocked, window.first, window.last)
@@ -48,6 +54,7 @@ pub fn fewest_days(windows: [Window], blocked: [Int]) -> List<Int> {
   var by_deadline = copy windows
   by_deadline.sort_by_int(window => window.last)
 
+  var dues = Heap.of(windows.filter_map(intervals.first_due), is_sooner)
   var chosen = List<Int>()
   for at, window in by_deadline {
     invariant serves_all(chosen, by_deadline[..at], blocked)
@@ -66,6 +73,7 @@ pub fn fewest_days(windows: [Window], blocked: [Int]) -> List<Int> {
     invariant every day in chosen { at > 0 and day <= by_deadline[at - 1].last }
 
     spec before = chosen
+    keep_intervals(edit chosen, edit dues, window.last, booked, blocked)
     top_up(edit chosen, window, blocked)
     prove every other in by_deadline[..at] {
       within(before, other.first, other.last) <= within(chosen, other.first, other.last)
@@ -75,6 +83,32 @@ pub fn fewest_days(windows: [Window], blocked: [Int]) -> List<Int> {
   }
 
   chosen
+}
+
+fn is_sooner(due: Due, other: Due) -> Bool { due.day < other.day }
+
+// Sees that each item has a visit whenever it falls due, up to and including `date`.
+fn keep_intervals(
+  edit chosen: List<Int>,
+  edit dues: Heap<Due>,
+  date: Int,
+  booked: [Int],
+  blocked: [Int],
+) {
+  while dues.peek() is some(soonest) and soonest.day <= date {
+    due = dues.pop(is_sooner) else panic("the heap isn't empty")
+    day = visit_in_time(edit chosen, due, booked, blocked)
+    if due.after(day) is some(next) { dues.push(next, is_sooner) }
+  }
+}
+
+// Returns the day of a visit in the run that ends on the due day, and adds one if there's none.
+fn visit_in_time(edit chosen: List<Int>, due: Due, booked: [Int], blocked: [Int]) -> Int {
+  run = Window { first: due.day - (due.interval - 1), last: due.day }
+  if day_list.latest_by(booked, due.day) is some(day) and run.has(day) { return day }
+
+  top_up(edit chosen, run, blocked)
+  chosen[chosen.size - 1]
 }
 
 // Adds the window's latest free days until it has enough. No day chosen so far is after the window.

@@ -73,6 +73,17 @@ pub fn has(days: [Int], day: Int) -> Bool {
   days.get(count_before(days, day)) == day
 }
 
+// The latest of the days up to and including `day`, or none if they're all later.
+pub fn latest_by(days: [Int], day: Int) -> Int? {
+  proved require is_ascending(days)
+  claim if result is some(latest) { latest <= day and days.has(latest) }
+  claim every other in days {
+    if other <= day { result is some(latest) and other <= latest }
+  }
+
+  days.get(count_through(days, day) - 1)
+}
+
 // The latest day up to and including `day` that isn't taken, or none if they all are.
 pub fn latest_free(taken: [Int], day: Int) -> Int? {
   proved require is_ascending(taken)

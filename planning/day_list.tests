@@ -19,6 +19,7 @@ test "every set of eight days answers as a walk through it would" {
     days = days_in(bits)
     for day in -1..=8 {
       expect has(days, day) == days.has(day)
+      expect latest_by(days, day) == days.filter(other => other <= day).max()
       for last in -1..=8 {
         expect count_between(days, day, last) == days.count(other => day <= other <= last)
       }

@@ -22,8 +22,9 @@ pub spec fn is_among_latest(day: Int, window: Window, days: [Int]) -> Bool {
 // Returns, for each day in the day list, the positions of the windows that it serves.
 //
 // A window with days to spare takes the latest. Those are the furthest from its start, so it holds
-// them back the least when they slide earlier.
-pub fn members_by_day(windows: [Window], days: [Int]) -> List<List<Size>> {
+// them back the least when they slide earlier. One with an interval has chosen already, and its
+// days are at its position in `own_days`.
+pub fn members_by_day(windows: [Window], own_days: [List<Int>], days: [Int]) -> List<List<Size>> {
   proved require is_ascending(days)
   proved require every window in windows { window.needs <= within(days, window.first, window.last) }
   claim result.size == days.size
@@ -40,6 +41,11 @@ pub fn members_by_day(windows: [Window], days: [Int]) -> List<List<Size>> {
       every done in 0..item {
         members[at].has(done) == is_among_latest(day, windows[done], days)
       }
+    }
+
+    if window.interval is not none {
+      join_on(edit members, item, own_days[item], days)
+      continue
     }
 
     end = day_list.count_through(days, window.last)
@@ -68,6 +74,14 @@ fn join(edit groups: [List<Size>], item: Size, start: Size, end: Size) {
   }
 
   for next in start..end { groups[next].push(item) }
+}
+
+// Adds a new item to the group of each of its own days that's in `days`.
+fn join_on(edit groups: [List<Size>], item: Size, own: [Int], days: [Int]) {
+  for day in own {
+    at = day_list.count_before(days, day)
+    if days.get(at) == day { groups[at].push(item) }
+  }
 }
 
 proof fn latest_days_are_a_range(days: [Int], window: Window, end: Int, at: Int) {

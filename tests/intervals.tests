@@ -1,13 +1,55 @@
-import visits { Closure, Unserved, Window }
+import visits { Closure, Plan, Unserved, Window }
 
 fn window(first: Int, last: Int, interval: Int, needs: Size = 1) -> Window {
   Window { first, last, needs, interval }
 }
 
+fn groups(plan: Plan) -> List<(Int, List<Size>)> {
+  plan.visits.map(visit => (visit.day, visit.members))
+}
+
+fn lift_plan() -> Plan {
+  weekends = List.filled_by(365, day => Int(day)).filter(day => day % 7 >= 5)
+  visits.plan([window(0, 364, 91, needs: 4)], unavailable: weekends)
+}
+
+test "a lift's four visits are spread through its year" {
+  expect groups(lift_plan()) == [(88, [0]), (179, [0]), (270, [0]), (361, [0])]
+}
+
+test "an item with an interval shares the visits of others" {
+  plan =
+    visits.plan([window(1, 30, 10), Window { first: 5, last: 8 }, Window { first: 14, last: 25 }])
+  expect groups(plan) == [(8, [0, 1]), (18, [0, 2]), (28, [0])]
+}
+
+test "an item joins the latest visit by each due day, booked or added, and no others" {
+  plan = visits.plan([window(1, 30, 10)], booked: [4, 7, 29], unavailable: [16, 17])
+  expect groups(plan) == [(4, []), (7, [0]), (15, [0]), (25, [0]), (29, [])]
+  expect plan.added_count() == 2
+}
+
+test "an item that needs more than its interval gives takes booked visits first, then the latest" {
+  others = [3, 5, 12].map(day => Window { first: day, last: day })
+  plan = visits.plan([window(1, 12, 9, needs: 3)] + others, booked: [1])
+  expect groups(plan) == [(1, [0]), (3, [1]), (5, [0, 2]), (12, [0, 3])]
+}
+
+test "a window that's shorter than its interval needs only its minimum" {
+  plan = visits.plan([window(1, 5, 6, needs: 0), window(11, 15, 6), window(21, 26, 6, needs: 0)])
+  expect groups(plan) == [(15, [1]), (26, [2])]
+  expect plan.unserved.is_empty()
+}
+
+test "a wide window with a long interval is never walked" {
+  plan = visits.plan([window(1, 1_000_000_000_000, 300_000_000_000)])
+  expect groups(plan) == [(300_000_000_000, [0]), (600_000_000_000, [0]), (900_000_000_000, [0])]
+}
+
 test "an item is unserved if its window holds a closure as long as its interval" {
   windows = [window(1, 30, 5), window(1, 30, 7), window(10, 20, 3), window(1, 30, 0)]
   plan = visits.plan(windows, unavailable: [8, 9, 10, 11, 12, 13])
-  expect plan.visits.all(visit => visit.members == [1])
+  expect groups(plan) == [(7, [1]), (14, [1]), (21, [1]), (28, [1])]
   expect plan.unserved == [
     Unserved { item: 0, available_days: 24, closure: Closure { first: 8, last: 13 } },
     Unserved { item: 2, available_days: 7, closure: Closure { first: 10, last: 13 } },
