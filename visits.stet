@@ -15,6 +15,7 @@ import ./planning/counting {
 }
 import ./planning/day_list
 import ./planning/grouping
+import ./planning/intervals
 import ./planning/joining
 import ./planning/leeway as leeway_module
 import ./planning/needs as needs_module { Needs }
@@ -41,10 +42,14 @@ pub type Plan {
 
   // For each visit, the days that are inside all its members' windows.
   overlaps: List<Span>,
+  rounds: List<Round>,
 }
   claim has_one_visit_a_day(@visits)
   claim is_ascending(@closed_days) and is_ascending(@taken_days)
   claim @overlaps.size == @visits.size
+
+// A served item that has an interval, and the days of its visits.
+data Round { window: Window, days: List<Int> }
 
 // Such a visit can neither stay nor move, so the caller has to decide which of the two is wrong.
 pub data BookedOnUnavailableDay { day: Int }
@@ -226,7 +231,8 @@ pub fn plan(windows: [Window], booked: [Int] = [], unavailable: [Int] = []) -> P
   }
 
   overlaps = visits.map(visit => leeway_module.overlap(visit.members, windows))
-  planned = Plan { visits, unserved: needs.unserved, closed_days, taken_days, overlaps }
+  rounds = rounds_of(needs.added, own_days)
+  planned = Plan { visits, unserved: needs.unserved, closed_days, taken_days, overlaps, rounds }
   prove every days: List<Int> {
     if planned.can_move_all(days) {
       is_harmless_move(days, planned.visits, windows, booked, unavailable)
@@ -260,7 +266,9 @@ pub fn Plan.can_move_all(self, days: [Int]) -> Bool {
     if not (@overlaps[at].first <= day <= @overlaps[at].last) { return false }
   }
 
-  not day_list.has_repeat(days)
+  not day_list.has_repeat(days) and @rounds.all(round => {
+    intervals.is_kept(round.window, round.days.map(day => days[@position_of(day)]))
+  })
 }
 
 // This trusts the visit's leeway, so it's only right for one of the plan's own.
@@ -272,9 +280,12 @@ fn Plan.has_room(self, visit: Visit, day: Int) -> Bool {
 fn Plan.has_visit(self, visit: Visit) -> Bool {
   claim result == @visits.has(visit)
 
-  at = @visits.partition_point(own => own.day < visit.day)
+  at = @position_of(visit.day)
   at < @visits.size and @visits[at] == visit
 }
+
+// Where the visit on `day` is in the plan, if there is one.
+fn Plan.position_of(self, day: Int) -> Size { @visits.partition_point(visit => visit.day < day) }
 
 // The days of each served item that has an interval. Every other item's list is empty.
 fn days_by_item(
@@ -291,6 +302,15 @@ fn days_by_item(
   }
 
   own_days
+}
+
+fn rounds_of(windows: [Window], take own_days: List<List<Int>>) -> List<Round> {
+  var rounds = List<Round>()
+  for item, days in take own_days {
+    if windows[item].interval is not none { rounds.push(Round { window: windows[item], days }) }
+  }
+
+  rounds
 }
 
 // Makes the booked and the added visits, and puts them in order of their days.
@@ -371,7 +391,7 @@ fn visits_on(
     leeway = if is_booked {
       Leeway { earliest: day, latest: day }
     } else {
-      leeway_module.of(day, members, windows, taken_days)
+      leeway_module.of(day, members, windows, own_days, taken_days)
     }
 
     visits.push(Visit { day, is_booked, members, leeway })

@@ -1,6 +1,7 @@
 // When an item with an interval falls due. It goes from one visit to the next, so the work depends
 // on how many visits it has, and not on its window's width.
-import ./window { Window }
+import ./day_list
+import ./window { Span, Window }
 
 // An item needs a visit in the `interval` days that end on `day`. Its window ends on `last`.
 pub data Due { day: Int, interval: Int, last: Int }
@@ -16,4 +17,29 @@ pub fn first_due(window: Window) -> Due? {
 pub fn Due.after(self, visit_day: Int) -> Due? {
   day = try visit_day.checked_add(@interval)
   if day <= @last { Due { ..self, day } } else { none }
+}
+
+// Whether visits on these days of the window keep its interval. They may be in any order.
+pub fn is_kept(window: Window, days: [Int]) -> Bool {
+  var next = first_due(window)
+  for day in days.sorted() {
+    due = next else return true
+    if day > due.day { return false }
+    next = due.after(day)
+  }
+
+  next is none
+}
+
+// Where in its window an item's visit on `day` could be, with the rest of its `own` days in place.
+pub fn room(window: Window, own: [Int], day: Int) -> Span {
+  whole = Span { first: window.first, last: window.last }
+  interval = window.interval else return whole
+
+  // The days just outside the window stand in for visits, and may be outside Int too.
+  at = day_list.count_before(own, day)
+  previous: i128 = if at > 0 { own[at - 1] } else { i128(window.first) - 1 }
+  next: i128 = if at + 1 < own.size { own[at + 1] } else { i128(window.last) + 1 }
+  if next - previous <= interval { return whole }
+  Span { first: Int(next - interval), last: Int(previous + interval) }
 }

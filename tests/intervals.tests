@@ -8,24 +8,28 @@ fn groups(plan: Plan) -> List<(Int, List<Size>)> {
   plan.visits.map(visit => (visit.day, visit.members))
 }
 
-fn lift_plan() -> Plan {
-  weekends = List.filled_by(365, day => Int(day)).filter(day => day % 7 >= 5)
-  visits.plan([window(0, 364, 91, needs: 4)], unavailable: weekends)
+fn leeways(plan: Plan) -> List<(Int, Int)> {
+  plan.visits.map(visit => (visit.leeway.earliest, visit.leeway.latest))
 }
 
 test "a lift's four visits are spread through its year" {
-  expect groups(lift_plan()) == [(88, [0]), (179, [0]), (270, [0]), (361, [0])]
+  weekends = List.filled_by(365, day => Int(day)).filter(day => day % 7 >= 5)
+  plan = visits.plan([window(0, 364, 91, needs: 4)], unavailable: weekends)
+  expect groups(plan) == [(88, [0]), (179, [0]), (270, [0]), (361, [0])]
+  expect leeways(plan) == [(88, 88), (179, 179), (270, 270), (274, 361)]
 }
 
 test "an item with an interval shares the visits of others" {
   plan =
     visits.plan([window(1, 30, 10), Window { first: 5, last: 8 }, Window { first: 14, last: 25 }])
   expect groups(plan) == [(8, [0, 1]), (18, [0, 2]), (28, [0])]
+  expect leeways(plan) == [(8, 8), (18, 18), (21, 28)]
 }
 
 test "an item joins the latest visit by each due day, booked or added, and no others" {
   plan = visits.plan([window(1, 30, 10)], booked: [4, 7, 29], unavailable: [16, 17])
   expect groups(plan) == [(4, []), (7, [0]), (15, [0]), (25, [0]), (29, [])]
+  expect leeways(plan) == [(4, 4), (7, 7), (15, 15), (21, 25), (29, 29)]
   expect plan.added_count() == 2
 }
 
@@ -38,12 +42,39 @@ test "an item that needs more than its interval gives takes booked visits first,
 test "a window that's shorter than its interval needs only its minimum" {
   plan = visits.plan([window(1, 5, 6, needs: 0), window(11, 15, 6), window(21, 26, 6, needs: 0)])
   expect groups(plan) == [(15, [1]), (26, [2])]
+  expect leeways(plan) == [(11, 15), (21, 26)]
   expect plan.unserved.is_empty()
 }
 
 test "a wide window with a long interval is never walked" {
   plan = visits.plan([window(1, 1_000_000_000_000, 300_000_000_000)])
   expect groups(plan) == [(300_000_000_000, [0]), (600_000_000_000, [0]), (900_000_000_000, [0])]
+  expect leeways(plan)[2] == (700_000_000_001, 900_000_000_000)
+}
+
+test "visits may move alone or together, so long as the interval is kept" {
+  plan = visits.plan([window(1, 9, 5, needs: 2)])
+  expect groups(plan) == [(5, [0]), (9, [0])]
+  expect leeways(plan) == [(4, 5), (1, 9)]
+  expect plan.can_move(plan.visits[0], 4) and not plan.can_move(plan.visits[0], 3)
+  expect plan.can_move(plan.visits[1], 1)
+  expect plan.can_move_all([3, 8]) and plan.can_move_all([8, 3])
+  expect not plan.can_move_all([4, 1]) and not plan.can_move_all([3, 9])
+}
+
+test "a visit of which an item isn't a member doesn't keep its interval after a move" {
+  plan = visits.plan([window(1, 30, 10)], booked: [4, 7, 29], unavailable: [16, 17])
+  expect not plan.can_move(plan.visits[3], 20)
+  expect not plan.can_move_all([4, 7, 15, 20, 29])
+  expect plan.can_move_all([4, 7, 11, 21, 29])
+}
+
+test "visits keep the longest interval in the widest window" {
+  high = Int.max_value()
+  plan = visits.plan([window(Int.min_value(), high, high)])
+  expect leeways(plan) == [(-2, -2), (1, high - 2)]
+  expect not plan.can_move_all([-high, 1])
+  expect plan.can_move_all([1 - high, 1])
 }
 
 test "an item is unserved if its window holds a closure as long as its interval" {
