@@ -1,6 +1,6 @@
 // What the tests against models share: a calendar that's short enough to walk, and what each item
 // is due on it.
-import visits { Plan, Unserved, Window }
+import visits { Closure, Plan, Unserved, Window }
 
 // The calendar has `day_count` days from `origin` on, and every window and listed day is in it.
 pub data Case {
@@ -17,12 +17,59 @@ pub fn count_inside(days: [Int], window: Window) -> Size {
   days.count(day => window.first <= day <= window.last)
 }
 
-fn Case.available_days(self, window: Window) -> Size {
-  count_inside(@days().filter(day => not @unavailable.has(day)), window)
+pub fn Case.open_days(self) -> List<Int> { @days().filter(day => not @unavailable.has(day)) }
+
+// Every run of days that the window's interval needs a visit in, as a window of its own.
+pub fn Case.runs(self, window: Window) -> List<Window> {
+  interval = window.interval else return []
+  @days()
+    .filter(day => window.first <= day and i128(day) + interval - 1 <= window.last)
+    .map(day => Window { first: day, last: day + (interval - 1) })
 }
 
-pub fn Case.visits_due(self, window: Window) -> Size {
-  if @available_days(window) >= window.needs { window.needs } else { 0 }
+// Whether visits on these days would serve the item.
+pub fn Case.serves(self, days: [Int], window: Window) -> Bool {
+  count_inside(days, window) >= window.needs
+    and @runs(window).all(run => count_inside(days, run) >= 1)
+}
+
+fn has_impossible_interval(window: Window) -> Bool {
+  window.interval is some(interval) and interval < 1
+}
+
+// If a visit on every available day wouldn't serve the item, nothing would.
+pub fn Case.can_serve(self, window: Window) -> Bool {
+  not has_impossible_interval(window) and @serves(@open_days(), window)
+}
+
+pub fn Case.served_windows(self) -> List<Window> { @windows.filter(window => @can_serve(window)) }
+
+fn Case.closure(self, window: Window) -> Closure? {
+  if has_impossible_interval(window) { return none }
+  open_days = @open_days()
+  run = try @runs(window).first_where(each_run => count_inside(open_days, each_run) == 0)
+  var last = run.last
+  while last < window.last and @unavailable.has(last + 1) { last += 1 }
+  Closure { first: run.first, last }
+}
+
+// The days on which a served item is a member, given the days of all the visits.
+fn Case.member_days(self, window: Window, visit_days: [Int]) -> List<Int> {
+  var own = List<Int>()
+  if window.interval is some(interval) {
+    var due = i128(window.first) + interval - 1
+    while due <= window.last {
+      joined = visit_days.filter(day => day <= due).max() else panic("no visit by day {due}")
+      expect not own.has(joined)
+      own.push(joined)
+      due = i128(joined) + interval
+    }
+  }
+
+  // For the rest, an item takes booked visits first, and of each kind the latest.
+  var others = visit_days.filter(day => window.first <= day <= window.last and not own.has(day))
+  others.sort_by(day => (@booked.has(day), day))
+  own + others.last_items(max(window.needs - own.size, 0))
 }
 
 pub fn Case.earliest_clash(self) -> Int? { @booked.filter(day => @unavailable.has(day)).min() }
@@ -31,14 +78,13 @@ pub fn expect_right_members(case: Case, plan: Plan) {
   var members = Map.of(plan.visits, visit => (visit.day, List<Size>()))
   var unserved = List<Unserved>()
   for item, window in case.windows {
-    available_days = case.available_days(window)
-    if available_days < window.needs { unserved.push(Unserved { item, available_days }) }
-
-    // An item takes booked visits first, and of each kind the latest.
-    var days = members.keys().filter(day => window.first <= day <= window.last)
-    days.sort_by(day => (case.booked.has(day), day))
-    for day in days.last_items(case.visits_due(window)) {
-      members.get_or_insert(day, []).push(item)
+    if case.can_serve(window) {
+      for day in case.member_days(window, members.keys()) {
+        members.get_or_insert(day, []).push(item)
+      }
+    } else {
+      available_days = count_inside(case.open_days(), window)
+      unserved.push(Unserved { item, available_days, closure: case.closure(window) })
     }
   }
 
@@ -66,6 +112,7 @@ pub fn Case.allows(self, plan: Plan, days: [Int]) -> Bool {
   for item, window in @windows {
     own = days_of(item, plan, days)
     if count_inside(own, window) != own.size { return false }
+    if plan.unserved.all(entry => entry.item != item) and not @serves(own, window) { return false }
   }
 
   true

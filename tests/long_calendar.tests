@@ -2,19 +2,23 @@
 // long for a full search, and has room for long closures and for items that need dozens of visits.
 import random
 import visits { BookedOnUnavailableDay, Leeway, Plan, Visit, Window }
-import ./cases { Case, count_inside, expect_right_members }
+import ./cases { Case, count_inside, days_of, expect_right_members }
 
 const day_count = 200
 
 // Goes forward through the calendar, and adds a visit only when some item can't wait any longer.
 fn last_minute_days(case: Case) -> List<Int> {
-  available = case.days().filter(day => not case.unavailable.has(day))
-  due = case.windows.map(window => Window { ..window, needs: case.visits_due(window) })
+  available = case.open_days()
+  served = case.served_windows()
+  due = served + served.flat_map(window => case.runs(window))
   var days = List<Int>()
   for at, today in available {
     later = available[at + 1..]
-    can_wait =
-      due.all(window => count_inside(days, window) + count_inside(later, window) >= window.needs)
+    can_wait = due.all(window => {
+      not window.has(today)
+        or count_inside(days, window) + count_inside(later, window) >= window.needs
+    })
+
     if case.booked.has(today) or not can_wait { days.push(today) }
   }
 
@@ -24,8 +28,17 @@ fn last_minute_days(case: Case) -> List<Int> {
 // The days that the visit could have, if the others stay where they are.
 fn choices(case: Case, plan: Plan, visit: Visit) -> List<Int> {
   if case.booked.has(visit.day) { return [visit.day] }
+
+  // The new day has to be in each member's window, and in each run that would have no other visit.
+  var limits = List<Window>()
+  for item in visit.members {
+    others = days_of(item, plan, plan.visits.map(own => own.day)).filter(day => day != visit.day)
+    limits.push(case.windows[item])
+    limits.append(case.runs(case.windows[item]).filter(run => count_inside(others, run) == 0))
+  }
+
   case.days().filter(day => {
-    visit.members.all(item => count_inside([day], case.windows[item]) == 1)
+    limits.all(window => count_inside([day], window) == 1)
       and not case.unavailable.has(day)
       and (day == visit.day or plan.visits.all(other => other.day != day))
   })
@@ -56,7 +69,8 @@ fn expect_right_moves(case: Case, plan: Plan, edit rng: random.Rng) {
   }
 
   for item, window in case.windows {
-    expect count_inside(served_days[item].keys(), window) == case.visits_due(window)
+    expect count_inside(served_days[item].keys(), window) == days_of(item, plan, moved).size
+    expect case.serves(served_days[item].keys(), window) or not case.can_serve(window)
   }
 }
 
@@ -75,18 +89,20 @@ fn random_runs(edit rng: random.Rng, origin: Int, run_count: Size, longest: Size
 }
 
 // One window in eight may need as many visits as it has days.
-fn random_window(edit rng: random.Rng, origin: Int) -> Window {
+fn random_window(edit rng: random.Rng, origin: Int, has_intervals: Bool) -> Window {
   width = 1 + rng.below([5, 20, 60, day_count][rng.below(4)])
   first = origin + rng.below(day_count - width + 1)
   most = if rng.below(8) == 0 { width } else { 4 }
-  Window { first, last: first + (width - 1), needs: rng.below(most + 1) }
+  needs = rng.below(most + 1)
+  interval: Int? = if has_intervals and rng.below(2) == 0 { rng.below(width + 3) } else { none }
+  Window { first, last: first + (width - 1), needs, interval }
 }
 
-fn expect_agreement(origin: Int, edit rng: random.Rng) {
+fn expect_agreement(origin: Int, has_intervals: Bool, edit rng: random.Rng) {
   var case = Case {
     origin,
     day_count,
-    windows: List.filled_by(rng.below(40), _ => random_window(edit rng, origin)),
+    windows: List.filled_by(rng.below(40), _ => random_window(edit rng, origin, has_intervals)),
     booked: random_runs(edit rng, origin, run_count: 8, longest: 3),
     unavailable: random_runs(edit rng, origin, run_count: 8, longest: 25),
   }
@@ -108,13 +124,17 @@ fn expect_agreement(origin: Int, edit rng: random.Rng) {
 test "long plans agree with a walk through the calendar, around zero and at both ends of Int" {
   set_time_limit(120s)
   origin = each(-100, Int.min_value(), Int.max_value() - (day_count - 1))
+  has_intervals = each(false, true)
   var rng = random.new(origin)
-  for _ in 0..200 { expect_agreement(origin, edit rng) }
+  for _ in 0..200 { expect_agreement(origin, has_intervals, edit rng) }
 }
 
 // The test above always tries the same plans. `stet test --for` keeps finding new ones for this.
-test "a long plan from any seed agrees with a walk through the calendar" (seed: u64) {
+test "a long plan from any seed agrees with a walk through the calendar" (
+  seed: u64,
+  has_intervals: Bool,
+) {
   set_time_limit(120s)
   var rng = random.new(seed)
-  expect_agreement(-100, edit rng)
+  expect_agreement(-100, has_intervals, edit rng)
 }

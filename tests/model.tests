@@ -1,19 +1,18 @@
 // Compares plans on a calendar of eight days with a search through every set of days.
 import random
 import visits { BookedOnUnavailableDay, Leeway, Plan, Window }
-import ./cases { Case, count_inside, expect_right_members }
+import ./cases { Case, count_inside, days_of, expect_right_members }
 
 const day_count = 8
 
 // Every set of visit days that keeps the bookings, avoids the closed days and serves all it can.
 fn Case.schedules(self) -> List<List<Int>> {
   var schedules = List<List<Int>>()
+  served = @served_windows()
   for bits in 0..1 << day_count {
     days = @days().filter(day => ((bits >> (day - @origin)) & 1) == 1)
     if not @booked.all(day => days.has(day)) or days.any(day => @unavailable.has(day)) { continue }
-    if @windows.all(window => count_inside(days, window) >= @visits_due(window)) {
-      schedules.push(days)
-    }
+    if served.all(window => @serves(days, window)) { schedules.push(days) }
   }
 
   schedules
@@ -35,11 +34,15 @@ fn expect_best_days(case: Case, plan: Plan) {
 
 fn expect_right_leeway(case: Case, plan: Plan) {
   schedules = case.schedules()
-  for visit in plan.visits {
+  for at, visit in plan.visits {
     others = plan.visits.map(other => other.day).filter(day => day != visit.day)
     choices = case.days().filter(day => {
-      schedules.has((others + [day]).sorted())
-        and visit.members.all(item => count_inside([day], case.windows[item]) == 1)
+      var moved = plan.visits.map(other => other.day)
+      moved[at] = day
+      schedules.has((others + [day]).sorted()) and visit.members.all(item => {
+        window = case.windows[item]
+        count_inside([day], window) == 1 and case.serves(days_of(item, plan, moved), window)
+      })
     })
 
     expect case.days().filter(day => plan.can_move(visit, day)) == choices
@@ -83,22 +86,24 @@ fn random_days(edit rng: random.Rng, origin: Int) -> List<Int> {
 }
 
 // One window in eight may end before it starts.
-fn random_window(edit rng: random.Rng, origin: Int) -> Window {
+fn random_window(edit rng: random.Rng, origin: Int, has_intervals: Bool) -> Window {
   first = rng.below(day_count)
   last = if rng.below(8) == 0 { rng.below(day_count) } else { first + rng.below(day_count - first) }
   Window {
     first: origin + first,
     last: origin + last,
     needs: [0, 1, 1, 1, 2, 2, 3, 5][rng.below(8)],
+    interval: if has_intervals and rng.below(3) > 0 { rng.below(7) } else { none },
   }
 }
 
 test "random plans agree with a full search, around zero and at both ends of Int" {
   set_time_limit(120s)
   origin = each(-3, Int.min_value(), Int.max_value() - (day_count - 1))
+  has_intervals = each(false, true)
   var rng = random.new(1)
   for _ in 0..2_000 {
-    windows = List.filled_by(rng.below(7), _ => random_window(edit rng, origin))
+    windows = List.filled_by(rng.below(7), _ => random_window(edit rng, origin, has_intervals))
     booked = random_days(edit rng, origin)
     unavailable = random_days(edit rng, origin)
     expect_agreement(Case { origin, day_count, windows, booked, unavailable })
@@ -109,7 +114,7 @@ type Day = Int where 0 <= it < day_count
 type Needs = Int where 0 <= it <= day_count + 1
 
 test "generated plans agree with a full search" (
-  items: List<(Day, Day, Needs)>,
+  items: List<(Day, Day, Needs, Int?)>,
   marks: List<(Day, Bool)>,
 ) {
   // Each day is marked one way only, or nearly every case would be refused.
@@ -117,7 +122,7 @@ test "generated plans agree with a full search" (
   expect_agreement(Case {
     origin: 0,
     day_count,
-    windows: items.map(((first, last, needs)) => Window { first, last, needs }),
+    windows: items.map(((first, last, needs, interval)) => Window { first, last, needs, interval }),
     booked: is_booked.filter_map((day, booked) => if booked { Int(day) } else { none }),
     unavailable: is_booked.filter_map((day, booked) => if booked { none } else { Int(day) }),
   })
