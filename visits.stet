@@ -15,11 +15,11 @@ import ./planning/counting {
 }
 import ./planning/day_list
 import ./planning/grouping
-import ./planning/intervals
+import ./planning/intervals { Round, Rounds }
 import ./planning/joining
 import ./planning/leeway as leeway_module
 import ./planning/needs as needs_module { Needs }
-import ./planning/window as window_module { Span }
+import ./planning/window as window_module { Share, Span }
 
 part rules, planning/plan_proof, planning/move_proof
 
@@ -42,14 +42,11 @@ pub type Plan {
 
   // For each visit, the days that are inside all its members' windows.
   overlaps: List<Span>,
-  rounds: List<Round>,
+  rounds: Rounds,
 }
   claim has_one_visit_a_day(@visits)
   claim is_ascending(@closed_days) and is_ascending(@taken_days)
   claim @overlaps.size == @visits.size
-
-// A served item that has an interval, and the days of its visits.
-data Round { window: Window, days: List<Int> }
 
 // Such a visit can neither stay nor move, so the caller has to decide which of the two is wrong.
 pub data BookedOnUnavailableDay { day: Int }
@@ -181,7 +178,8 @@ pub fn plan(windows: [Window], booked: [Int] = [], unavailable: [Int] = []) -> P
     counting.disjoint_days_fit(booked_days, closed_days, window.first, window.last)
   }
 
-  added_days = choosing.fewest_days(needs.added, booked_days, blocked_days)
+  first_dues = needs.with_intervals.filter_map(item => intervals.first_due(windows[item]))
+  added_days = choosing.fewest_days(needs.added, first_dues, booked_days, blocked_days)
   prove every extra: List<Int> {
     if would_do(extra, windows, booked, unavailable) {
       added_days.size <= extra.size and is_never_ahead(added_days, extra)
@@ -216,10 +214,10 @@ pub fn plan(windows: [Window], booked: [Int] = [], unavailable: [Int] = []) -> P
     counting.union_has(taken_days, blocked_days, added_days, day)
   }
 
-  own_days = days_by_item(windows, needs, booked_days, added_days)
-  visits = all_visits(windows, needs, own_days, booked_days, added_days, taken_days)
+  rounds = joining.rounds_for(needs.with_intervals, windows, booked_days, added_days)
+  visits = all_visits(windows, needs, rounds, booked_days, added_days, taken_days)
   prove every item, window in windows { takes_preferred_visits(visits, item, window) } by {
-    booked_then_latest(visits, needs, booked_days, added_days, item)
+    booked_then_latest(visits, needs, booked_days, added_days, windows, item)
   }
 
   prove every visit in visits {
@@ -231,7 +229,6 @@ pub fn plan(windows: [Window], booked: [Int] = [], unavailable: [Int] = []) -> P
   }
 
   overlaps = visits.map(visit => leeway_module.overlap(visit.members, windows))
-  rounds = rounds_of(needs.added, own_days)
   planned = Plan { visits, unserved: needs.unserved, closed_days, taken_days, overlaps, rounds }
   prove every days: List<Int> {
     if planned.can_move_all(days) {
@@ -266,7 +263,7 @@ pub fn Plan.can_move_all(self, days: [Int]) -> Bool {
     if not (@overlaps[at].first <= day <= @overlaps[at].last) { return false }
   }
 
-  not day_list.has_repeat(days) and @rounds.all(round => {
+  not day_list.has_repeat(days) and @rounds.all((_, round) => {
     intervals.is_kept(round.window, round.days.map(day => days[@position_of(day)]))
   })
 }
@@ -287,37 +284,11 @@ fn Plan.has_visit(self, visit: Visit) -> Bool {
 // Where the visit on `day` is in the plan, if there is one.
 fn Plan.position_of(self, day: Int) -> Size { @visits.partition_point(visit => visit.day < day) }
 
-// The days of each served item that has an interval. Every other item's list is empty.
-fn days_by_item(
-  windows: [Window],
-  needs: Needs,
-  booked_days: [Int],
-  added_days: [Int],
-) -> List<List<Int>> {
-  var own_days = List.filled(windows.size, List<Int>())
-  for item, window in windows {
-    if needs.added[item].interval is not none {
-      own_days[item] = joining.days_for(window, booked_days, added_days)
-    }
-  }
-
-  own_days
-}
-
-fn rounds_of(windows: [Window], take own_days: List<List<Int>>) -> List<Round> {
-  var rounds = List<Round>()
-  for item, days in take own_days {
-    if windows[item].interval is not none { rounds.push(Round { window: windows[item], days }) }
-  }
-
-  rounds
-}
-
 // Makes the booked and the added visits, and puts them in order of their days.
 fn all_visits(
   windows: [Window],
   needs: Needs,
-  own_days: [List<Int>],
+  rounds: Rounds,
   booked_days: [Int],
   added_days: [Int],
   taken_days: [Int],
@@ -349,8 +320,8 @@ fn all_visits(
     visits_received(result, item) == needs.booked[item].needs + needs.added[item].needs
   }
 
-  var visits = visits_on(booked_days, needs.booked, own_days, taken_days, is_booked: true)
-  visits.append(visits_on(added_days, needs.added, own_days, taken_days, is_booked: false))
+  var visits = visits_on(booked_days, windows, needs.booked, rounds, taken_days, is_booked: true)
+  visits.append(visits_on(added_days, windows, needs.added, rounds, taken_days, is_booked: false))
   visits.sort_by_int(visit => visit.day)
   visits
 }
@@ -359,12 +330,13 @@ fn all_visits(
 fn visits_on(
   days: [Int],
   windows: [Window],
-  own_days: [List<Int>],
+  shares: [Share],
+  rounds: Rounds,
   taken_days: [Int],
   is_booked: Bool,
 ) -> List<Visit> {
   proved require is_ascending(days), is_ascending(taken_days)
-  proved require has_enough_days(days, windows)
+  proved require have_same_days(shares, windows), has_enough_days(days, shares)
   claim result.size == days.size
   claim every at, visit in result {
     visit.day == days[at] and visit.is_booked == is_booked and suits_members(visit, windows)
@@ -375,11 +347,11 @@ fn visits_on(
   }
 
   claim every visit in result { has_exact_leeway(visit, windows, taken_days) }
-  claim every visit in result { has_exact_members(visit, windows, days) }
-  claim every item, window in windows { visits_received(result, item) == window.needs }
+  claim every visit in result { has_exact_members(visit, shares, days) }
+  claim every item, share in shares { visits_received(result, item) == share.needs }
 
   var visits = List<Visit>()
-  groups = grouping.members_by_day(windows, own_days, days)
+  groups = grouping.members_by_day(shares, rounds, days)
   spec all_groups = groups
   for at, members in take groups {
     invariant visits.size == at
@@ -391,7 +363,7 @@ fn visits_on(
     leeway = if is_booked {
       Leeway { earliest: day, latest: day }
     } else {
-      leeway_module.of(day, members, windows, own_days, taken_days)
+      leeway_module.of(day, members, windows, rounds, taken_days)
     }
 
     visits.push(Visit { day, is_booked, members, leeway })

@@ -10,27 +10,33 @@
 import ./counting { are_disjoint, free_within, is_ascending, is_never_ahead, made_by, within }
 import ./day_list
 import ./intervals { Due }
-import ./window { Window }
+import ./window { Share }
 
 part choosing_proof
 
 // Whether these days avoid the blocked ones, and give every window as many as it needs.
-pub spec fn serves_all(days: [Int], windows: [Window], blocked: [Int]) -> Bool {
+pub spec fn serves_all(days: [Int], windows: [Share], blocked: [Int]) -> Bool {
   is_ascending(days)
     and are_disjoint(days, blocked)
     and every window in windows { within(days, window.first, window.last) >= window.needs }
 }
 
 // Whether the window needs every free day from `day` to its end, and all of those are in `days`.
-pub spec fn is_pinned_by(window: Window, day: Int, days: [Int], blocked: [Int]) -> Bool {
+pub spec fn is_pinned_by(window: Share, day: Int, days: [Int], blocked: [Int]) -> Bool {
   window.first <= day <= window.last
     and free_within(blocked, day, window.last) <= window.needs
     and every later in day..=window.last { blocked.has(later) or days.has(later) }
 }
 
 // Returns a day list that avoids the day list `blocked`. The `booked` days are among those. They
-// count toward an interval, but a window's `needs` are all to be added.
-pub fn fewest_days(windows: [Window], booked: [Int], blocked: [Int]) -> List<Int> {
+// count toward an interval, but a window's `needs` are all to be added. `first_dues` says when each
+// item with an interval is first due.
+pub fn fewest_days(
+  windows: [Share],
+  first_dues: [Due],
+  booked: [Int],
+  blocked: [Int],
+) -> List<Int> {
   proved require is_ascending(blocked)
   proved require every window in windows {
     window.needs <= free_within(blocked, window.first, window.last)
@@ -54,7 +60,7 @@ pub fn fewest_days(windows: [Window], booked: [Int], blocked: [Int]) -> List<Int
   var by_deadline = copy windows
   by_deadline.sort_by_int(window => window.last)
 
-  var dues = Heap.of(windows.filter_map(intervals.first_due), is_sooner)
+  var dues = Heap.of(first_dues, is_sooner)
   var chosen = List<Int>()
   for at, window in by_deadline {
     invariant serves_all(chosen, by_deadline[..at], blocked)
@@ -82,6 +88,7 @@ pub fn fewest_days(windows: [Window], booked: [Int], blocked: [Int]) -> List<Int
     }
   }
 
+  keep_intervals(edit chosen, edit dues, Int.max_value(), booked, blocked)
   chosen
 }
 
@@ -104,8 +111,8 @@ fn keep_intervals(
 
 // Returns the day of a visit in the run that ends on the due day, and adds one if there's none.
 fn visit_in_time(edit chosen: List<Int>, due: Due, booked: [Int], blocked: [Int]) -> Int {
-  run = Window { first: due.day - (due.interval - 1), last: due.day }
-  if day_list.latest_by(booked, due.day) is some(day) and run.has(day) { return day }
+  run = Share { first: due.day - (due.interval - 1), last: due.day }
+  if day_list.latest_by(booked, due.day) is some(day) and run.first <= day { return day }
 
   top_up(edit chosen, run, blocked)
   chosen[chosen.size - 1]
@@ -115,7 +122,7 @@ fn visit_in_time(edit chosen: List<Int>, due: Due, booked: [Int], blocked: [Int]
 //
 // The new days may lie between chosen ones. Inserting each would take quadratic time, so the end of
 // `chosen` moves to `tail` as the search passes it, and is put back afterward.
-fn top_up(edit chosen: List<Int>, window: Window, blocked: [Int]) {
+fn top_up(edit chosen: List<Int>, window: Share, blocked: [Int]) {
   proved require is_ascending(chosen), is_ascending(blocked), are_disjoint(chosen, blocked)
   proved require every day in chosen { day <= window.last }
   proved require window.needs <= free_within(blocked, window.first, window.last)

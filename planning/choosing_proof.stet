@@ -15,7 +15,7 @@ proof fn split_made_by(days: [Int], earlier: Int, later: Int) {
   claim made_by(days, later) == made_by(days, earlier) + within(days, earlier + 1, later)
 }
 
-proof fn free_day_remains(blocked: [Int], window: Window, passed: Int) {
+proof fn free_day_remains(blocked: [Int], window: Share, passed: Int) {
   require is_ascending(blocked), window.first <= passed <= window.last + 1
   require free_within(blocked, passed, window.last)
     < free_within(blocked, window.first, window.last)
@@ -27,7 +27,7 @@ proof fn free_day_remains(blocked: [Int], window: Window, passed: Int) {
 }
 
 // Going back from `passed` to the next free day finds one more, and skips none of the window's.
-proof fn next_free_day(blocked: [Int], window: Window, passed: Int, day: Int) {
+proof fn next_free_day(blocked: [Int], window: Share, passed: Int, day: Int) {
   require is_ascending(blocked), day < passed <= window.last + 1, not blocked.has(day)
   require every other in day + 1..passed { blocked.has(other) }
 
@@ -46,7 +46,7 @@ proof fn full_tail_is_never_ahead(
   kept: [Int],
   tail: [Int],
   passed: Int,
-  window: Window,
+  window: Share,
   blocked: [Int],
   rival: [Int],
 ) {

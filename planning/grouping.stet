@@ -1,10 +1,11 @@
 // Decides which items are served on which days.
 import ./counting { is_ascending, within }
 import ./day_list
-import ./window { Window }
+import ./intervals { Rounds }
+import ./window { Share }
 
 // Whether these are positions below `limit`, in ascending order, of windows that have the day.
-pub spec fn are_inside(items: [Size], day: Int, windows: [Window], limit: Int) -> Bool {
+pub spec fn are_inside(items: [Size], day: Int, windows: [Share], limit: Int) -> Bool {
   limit <= windows.size
     and (every item in items {
       item < limit and windows[item].first <= day <= windows[item].last
@@ -15,16 +16,15 @@ pub spec fn are_inside(items: [Size], day: Int, windows: [Window], limit: Int) -
 }
 
 // Whether the day is one of the last `window.needs` that the day list has inside the window.
-pub spec fn is_among_latest(day: Int, window: Window, days: [Int]) -> Bool {
+pub spec fn is_among_latest(day: Int, window: Share, days: [Int]) -> Bool {
   window.first <= day <= window.last and within(days, day, window.last) <= window.needs
 }
 
 // Returns, for each day in the day list, the positions of the windows that it serves.
 //
 // A window with days to spare takes the latest. Those are the furthest from its start, so it holds
-// them back the least when they slide earlier. One with an interval has chosen already, and its
-// days are at its position in `own_days`.
-pub fn members_by_day(windows: [Window], own_days: [List<Int>], days: [Int]) -> List<List<Size>> {
+// them back the least when they slide earlier. One that has a round takes the days of that.
+pub fn members_by_day(windows: [Share], rounds: Rounds, days: [Int]) -> List<List<Size>> {
   proved require is_ascending(days)
   proved require every window in windows { window.needs <= within(days, window.first, window.last) }
   claim result.size == days.size
@@ -43,8 +43,8 @@ pub fn members_by_day(windows: [Window], own_days: [List<Int>], days: [Int]) -> 
       }
     }
 
-    if window.interval is not none {
-      join_on(edit members, item, own_days[item], days)
+    if rounds.get(item) is some(round) {
+      join_on(edit members, item, round.days, days)
       continue
     }
 
@@ -84,7 +84,7 @@ fn join_on(edit groups: [List<Size>], item: Size, own: [Int], days: [Int]) {
   }
 }
 
-proof fn latest_days_are_a_range(days: [Int], window: Window, end: Int, at: Int) {
+proof fn latest_days_are_a_range(days: [Int], window: Share, end: Int, at: Int) {
   require is_ascending(days), 0 <= at < days.size, 0 <= end <= days.size
   require window.needs <= within(days, window.first, window.last)
   require every other in 0..days.size { (days[other] <= window.last) == (other < end) }

@@ -6,6 +6,12 @@ import ./window { Span, Window }
 // An item needs a visit in the `interval` days that end on `day`. Its window ends on `last`.
 pub data Due { day: Int, interval: Int, last: Int }
 
+// A served item that has an interval, and the day list of its visits.
+pub data Round { window: Window, days: List<Int> }
+
+// The rounds, by item.
+pub type Rounds = Map<Size, Round>
+
 // The window's Nth day, or none if it has no interval or is shorter than that.
 pub fn first_due(window: Window) -> Due? {
   interval = try window.interval
@@ -31,15 +37,15 @@ pub fn is_kept(window: Window, days: [Int]) -> Bool {
   next is none
 }
 
-// Where in its window an item's visit on `day` could be, with the rest of its `own` days in place.
-pub fn room(window: Window, own: [Int], day: Int) -> Span {
-  whole = Span { first: window.first, last: window.last }
-  interval = window.interval else return whole
+// Where in its window the item's visit on `day` could be, with its others left in place.
+pub fn Round.room(self, day: Int) -> Span {
+  whole = Span { first: @window.first, last: @window.last }
+  interval = @window.interval else return whole
 
   // The days just outside the window stand in for visits, and may be outside Int too.
-  at = day_list.count_before(own, day)
-  previous: i128 = if at > 0 { own[at - 1] } else { i128(window.first) - 1 }
-  next: i128 = if at + 1 < own.size { own[at + 1] } else { i128(window.last) + 1 }
+  at = day_list.count_before(@days, day)
+  previous: i128 = if at > 0 { @days[at - 1] } else { i128(@window.first) - 1 }
+  next: i128 = if at + 1 < @days.size { @days[at + 1] } else { i128(@window.last) + 1 }
   if next - previous <= interval { return whole }
   Span { first: Int(next - interval), last: Int(previous + interval) }
 }

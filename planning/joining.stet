@@ -1,11 +1,21 @@
 // Decides which visits an item with an interval joins. The day lists `booked` and `added` have the
 // days of all the visits, which between them keep its interval and meet its needs.
 import ./day_list
-import ./intervals
+import ./intervals { Round, Rounds }
 import ./window { Window }
 
+// Makes a round for each of the items.
+pub fn rounds_for(items: [Size], windows: [Window], booked: [Int], added: [Int]) -> Rounds {
+  var rounds = Rounds()
+  for item in items {
+    rounds[item] = Round { window: windows[item], days: days_for(windows[item], booked, added) }
+  }
+
+  rounds
+}
+
 // Returns a day list.
-pub fn days_for(window: Window, booked: [Int], added: [Int]) -> List<Int> {
+fn days_for(window: Window, booked: [Int], added: [Int]) -> List<Int> {
   when_due = days_when_due(window, booked, added)
   var days = copy when_due
   make_up_needs(edit days, window, booked, when_due)

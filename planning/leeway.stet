@@ -1,7 +1,7 @@
 // Works out how far a visit can slide.
 import ./counting { is_ascending }
 import ./day_list
-import ./intervals
+import ./intervals { Rounds }
 import ./window { Span, Window }
 
 // The first and last days on which a visit could serve the same items. Both ends are days that it
@@ -52,28 +52,24 @@ pub fn overlap(members: [Size], windows: [Window]) -> Span {
 }
 
 // The leeway of a visit on `day` that serves the windows at the positions in `members`. The day
-// list `taken` has the unavailable days and those of all the visits, and `own_days` has the days of
-// each item with an interval.
-pub fn of(
-  day: Int,
-  members: [Size],
-  windows: [Window],
-  own_days: [List<Int>],
-  taken: [Int],
-) -> Leeway {
+// list `taken` has the unavailable days and those of all the visits.
+pub fn of(day: Int, members: [Size], windows: [Window], rounds: Rounds, taken: [Int]) -> Leeway {
   proved require is_ascending(taken), suits_all(day, members, windows)
   claim is_exact(result, day, members, windows, taken)
 
-  var first = Int.min_value(), last = Int.max_value()
+  shared = overlap(members, windows)
+  var first = shared.first, last = shared.last
   for item in members {
-    room = intervals.room(windows[item], own_days[item], day)
+    round = rounds.get(item) else continue
+    room = round.room(day)
     first = max(first, room.first)
     last = min(last, room.last)
   }
 
-  // If no day on one side is free, the visit's own day is the limit there.
+  // If no day on one side is free, the visit's own day is the limit there. It's often the last
+  // that suits the members, which saves a search.
   Leeway {
     earliest: min(day, day_list.earliest_free(taken, first) else day),
-    latest: max(day, day_list.latest_free(taken, last) else day),
+    latest: if last == day { day } else { max(day, day_list.latest_free(taken, last) else day) },
   }
 }

@@ -2,7 +2,7 @@
 import ./closures { Closure }
 import ./counting { free_within, is_ascending, within }
 import ./day_list
-import ./window { Window }
+import ./window { Share, Window }
 
 // An item whose window has fewer available days than the visits that it needs, or whose interval
 // can't be kept.
@@ -19,8 +19,13 @@ pub data Unserved {
 }
 
 // Each item's window twice: with what it needs of the booked visits, and of the added ones. An
-// unserved item needs nothing of either, and has no interval.
-pub data Needs { booked: List<Window>, added: List<Window>, unserved: List<Unserved> }
+// unserved item needs nothing of either. `with_intervals` has the served items that have intervals.
+pub data Needs {
+  booked: List<Share>,
+  added: List<Share>,
+  with_intervals: List<Size>,
+  unserved: List<Unserved>,
+}
 
 // An item uses booked visits first, since they're paid for and have no leeway to lose.
 pub fn divide(windows: [Window], booked_days: [Int], closed_days: [Int]) -> Needs {
@@ -35,15 +40,19 @@ pub fn divide(windows: [Window], booked_days: [Int], closed_days: [Int]) -> Need
   has_intervals = windows.any(window => window.interval is not none)
   closure_starts = if has_intervals { closures.starts_by_length(closed_days) } else { [] }
 
-  var needs = Needs { booked: [], added: [], unserved: [] }
+  var needs = Needs { booked: [], added: [], with_intervals: [], unserved: [] }
   for item, window in windows {
     entry = unserved_entry(item, window, closed_days, closure_starts)
-    served = if entry is none { window } else { Window { ..window, needs: 0, interval: none } }
-    if entry is some(unserved) { needs.unserved.push(unserved) }
+    total = if entry is none { window.needs } else { 0 }
+    if entry is some(unserved) {
+      needs.unserved.push(unserved)
+    } else if window.interval is not none {
+      needs.with_intervals.push(item)
+    }
 
-    from_booked = min(served.needs, day_list.count_between(booked_days, window.first, window.last))
-    needs.booked.push(Window { ..served, needs: from_booked })
-    needs.added.push(Window { ..served, needs: served.needs - from_booked })
+    from_booked = min(total, day_list.count_between(booked_days, window.first, window.last))
+    needs.booked.push(Share { first: window.first, last: window.last, needs: from_booked })
+    needs.added.push(Share { first: window.first, last: window.last, needs: total - from_booked })
   }
 
   needs
@@ -74,8 +83,8 @@ fn unserved_entry(
 
 pub spec fn is_divided(
   window: Window,
-  booked: Window,
-  added: Window,
+  booked: Share,
+  added: Share,
   booked_days: [Int],
   closed_days: [Int],
 ) -> Bool {

@@ -40,18 +40,18 @@ spec fn has_exact_leeway(visit: Visit, windows: [Window], taken_days: [Int]) -> 
 }
 
 // Whether the two lists differ only in how many visits each window needs.
-spec fn have_same_days(shares: [Window], windows: [Window]) -> Bool {
+spec fn have_same_days(shares: [Share], windows: [Window]) -> Bool {
   shares.size == windows.size and every item, window in windows {
     shares[item].first == window.first and shares[item].last == window.last
   }
 }
 
-spec fn has_enough_days(days: [Int], windows: [Window]) -> Bool {
+spec fn has_enough_days(days: [Int], windows: [Share]) -> Bool {
   every window in windows { window.needs <= within(days, window.first, window.last) }
 }
 
 // The visit is on one of the days, and serves just the windows that have it among their latest.
-spec fn has_exact_members(visit: Visit, windows: [Window], days: [Int]) -> Bool {
+spec fn has_exact_members(visit: Visit, windows: [Share], days: [Int]) -> Bool {
   days.has(visit.day) and every item, window in windows {
     visit.members.has(item) == grouping.is_among_latest(visit.day, window, days)
   }
@@ -72,9 +72,11 @@ proof fn booked_then_latest(
   needs: Needs,
   booked_days: [Int],
   added_days: [Int],
+  windows: [Window],
   item: Int,
 ) {
-  require 0 <= item < needs.booked.size, have_same_days(needs.added, needs.booked)
+  require 0 <= item < windows.size
+  require have_same_days(needs.booked, windows), have_same_days(needs.added, windows)
 
   spec booked = needs.booked[item]
 
@@ -82,14 +84,14 @@ proof fn booked_then_latest(
     or booked.needs == within(booked_days, booked.first, booked.last)
   require every visit in visits { has_its_share(visit, needs, booked_days, added_days) }
 
-  claim takes_preferred_visits(visits, item, booked)
+  claim takes_preferred_visits(visits, item, windows[item])
 }
 
 // The window that pins an added visit's day is one of its members, and has no free day after it.
 proof fn pinned_visit_stays(
   visit: Visit,
   windows: [Window],
-  shares: [Window],
+  shares: [Share],
   added_days: [Int],
   blocked_days: [Int],
   taken_days: [Int],

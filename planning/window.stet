@@ -9,3 +9,7 @@ pub fn Window.has(self, day: Int) -> Bool { @first <= day <= @last }
 
 // The days from `first` to `last`, inclusive.
 pub data Span { first: Int, last: Int }
+
+// Some of the visits that a window needs. The planner keeps several for each item, so this leaves
+// out the interval, which would slow down even the plans that have none.
+pub data Share { first: Int, last: Int, needs: Size = 1 }

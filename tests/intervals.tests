@@ -111,3 +111,9 @@ test "an unserved item's available days are all counted, even in the widest wind
   expect entry.available_days == Size.largest()
   expect i128(entry.available_days) + entry.more_available_days == (i128(1) << 64) - 1
 }
+
+test "a window at the end of Int may be shorter than its interval" {
+  high = Int.max_value()
+  plan = visits.plan([window(high - 5, high, high, needs: 0)])
+  expect plan.visits.is_empty() and plan.unserved.is_empty()
+}
