@@ -1,16 +1,21 @@
 // Plans inputs of a million windows or days, in the shapes that would make a simpler planner take
 // quadratic time, and checks each answer and how long it took.
 import random
-import visits { Plan, Window }
+import visits { Closure, Plan, Window }
 
 const size = 1_000_000
 
-// Each step takes under a second. This leaves room for a slow machine, but not for quadratic time.
+// Each step takes about a second. This leaves room for a slow machine, but not for quadratic time.
 const time_limit = 20s
 
 fn expect_in_time(step: Str, elapsed: Duration) {
   Console.print("{step} in {elapsed.ms()} ms")
   if elapsed > time_limit { panic("{step}, but in more than {time_limit}") }
+}
+
+// Whether it's too long to go without a visit from `start` until just before `end`.
+fn is_overdue(window: Window, start: i128, end: i128) -> Bool {
+  window.interval is some(interval) and end - start >= interval
 }
 
 // Returns the number of added visits, after checking that the plan serves every item.
@@ -21,15 +26,31 @@ fn run(name: Str, windows: [Window], booked: [Int] = [], unavailable: [Int] = []
 
   closed = Set.of(unavailable)
   var received = List.filled(windows.size, 0)
+  var first_unseen = windows.map(window => i128(window.first))
   for visit in plan.visits {
     if closed.has(visit.day) { panic("{name}: day {visit.day} is unavailable") }
     for item in visit.members {
       if not windows[item].has(visit.day) { panic("{name}: item {item} is served out of time") }
+      if is_overdue(windows[item], first_unseen[item], visit.day) {
+        panic("{name}: item {item} is overdue on day {visit.day}")
+      }
+
       received[item] += 1
+      first_unseen[item] = i128(visit.day) + 1
     }
   }
 
-  if received != windows.map(window => Int(window.needs)) { panic("{name}: an item lacks visits") }
+  for item, window in windows {
+    if is_overdue(window, first_unseen[item], i128(window.last) + 1) {
+      panic("{name}: item {item} is overdue at the end")
+    }
+
+    if received[item] < window.needs
+        or (received[item] > window.needs and window.interval is none) {
+      panic("{name}: item {item} has {received[item]} visits")
+    }
+  }
+
   check_moves(name, plan)
   plan.added_count()
 }
@@ -52,6 +73,20 @@ fn check_moves(name: Str, plan: Plan) {
 
 fn expect_added(count: Size, expected: Size) {
   if count != expected { panic("{count} visits were added, and not {expected}") }
+}
+
+// Every window holds all the weekends, and only then the closure that leaves it unserved.
+fn find_late_closure(weekends: [Int]) {
+  closure = Closure { first: size * 2, last: size * 3 }
+  unavailable = weekends + List.filled_by(size + 1, n => closure.first + n)
+  windows = List.filled_by(size, n => Window { first: -n, last: size * 4, interval: max(n, 3) })
+
+  start = Clock.monotonic()
+  plan = visits.plan(windows, unavailable: unavailable)
+  expect_in_time("a late closure: {plan.unserved.size} items unserved", Clock.monotonic() - start)
+  expect_added(plan.added_count(), 0)
+
+  if plan.unserved.count(entry => entry.closure == closure) != size { panic("a closure is wrong") }
 }
 
 fn main() {
@@ -88,4 +123,21 @@ fn main() {
   even_days = closure.filter(day => day % 2 == 0)
   odd_days = closure.filter(day => day % 2 == 1)
   expect_added(run("bookings between closures", pairs, even_days, odd_days), 0)
+
+  paced = scattered[..size / 4].map(window => Window { ..window, interval: 3 + rng.below(30) })
+  _ = run("scattered intervals", paced, List.filled_by(size / 70, n => n * 70), weekends)
+
+  every_other_day = [Window { first: 1, last: size * 2, interval: 2 }]
+  expect_added(run("a short interval", every_other_day), size)
+
+  // Each item joins two or three of the bookings in its window, and mustn't walk past the rest.
+  long = List.filled_by(size, n => Window { first: 0, last: size - 1, interval: size / 3 + n / 9 })
+  expect_added(run("long intervals among many bookings", long, booked: closure), 0)
+
+  wide = List.filled_by(size, n => {
+    Window { first: Int.min_value() + n, last: Int.max_value() - n, interval: 5 << 60 }
+  })
+
+  expect_added(run("the widest windows", wide), 3)
+  find_late_closure(weekends)
 }
