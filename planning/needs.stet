@@ -2,6 +2,7 @@
 import ./closures { Closure }
 import ./counting { free_within, is_ascending, within }
 import ./day_list
+import ./runs { can_keep_interval }
 import ./window { Share, Window }
 
 // An item whose window has fewer available days than the visits that it needs, or whose interval
@@ -35,13 +36,22 @@ pub fn divide(windows: [Window], booked_days: [Int], closed_days: [Int]) -> Need
     is_divided(window, result.booked[item], result.added[item], booked_days, closed_days)
   }
 
-  claim lists_short_windows(result.unserved, windows, closed_days, windows.size)
+  claim lists_unserved(result.unserved, windows, closed_days, windows.size)
+  claim lists_intervals(result.with_intervals, windows, closed_days, windows.size)
 
   has_intervals = windows.any(window => window.interval is not none)
   closure_starts = if has_intervals { closures.starts_by_length(closed_days) } else { [] }
 
   var needs = Needs { booked: [], added: [], with_intervals: [], unserved: [] }
   for item, window in windows {
+    invariant needs.booked.size == item and needs.added.size == item
+    invariant every done in 0..item {
+      is_divided(windows[done], needs.booked[done], needs.added[done], booked_days, closed_days)
+    }
+
+    invariant lists_unserved(needs.unserved, windows, closed_days, item)
+    invariant lists_intervals(needs.with_intervals, windows, closed_days, item)
+
     entry = unserved_entry(item, window, closed_days, closure_starts)
     total = if entry is none { window.needs } else { 0 }
     if entry is some(unserved) {
@@ -65,6 +75,11 @@ fn unserved_entry(
   closed_days: [Int],
   closure_starts: [List<Int>],
 ) -> Unserved? {
+  proved require is_ascending(closed_days)
+  proved require window.interval is none or closures.lists_closures(closure_starts, closed_days)
+  claim (result is none) == is_servable(window, closed_days)
+  claim if result is some(entry) { entry.item == item and describes(entry, window, closed_days) }
+
   available = day_list.count_free(closed_days, window.first, window.last)
   var can_serve = available >= window.needs
   var closure: Closure? = none
@@ -81,6 +96,22 @@ fn unserved_entry(
   Unserved { item, available_days, more_available_days: u64(available - available_days), closure }
 }
 
+pub spec fn is_servable(window: Window, closed_days: [Int]) -> Bool {
+  free_within(closed_days, window.first, window.last) >= window.needs
+    and can_keep_interval(window, closed_days)
+}
+
+pub spec fn describes(entry: Unserved, window: Window, closed_days: [Int]) -> Bool {
+  available = free_within(closed_days, window.first, window.last)
+  entry.available_days == min(available, 1 << 56)
+    and entry.available_days + entry.more_available_days == available
+    and if window.interval is some(interval) and interval >= 1 {
+      closures.is_earliest(entry.closure, window, interval, closed_days)
+    } else {
+      entry.closure is none
+    }
+}
+
 pub spec fn is_divided(
   window: Window,
   booked: Share,
@@ -88,8 +119,7 @@ pub spec fn is_divided(
   booked_days: [Int],
   closed_days: [Int],
 ) -> Bool {
-  can_serve = free_within(closed_days, window.first, window.last) >= window.needs
-  total = if can_serve { window.needs } else { 0 }
+  total = if is_servable(window, closed_days) { window.needs } else { 0 }
   booked.first == window.first
     and booked.last == window.last
     and added.first == window.first
@@ -98,8 +128,21 @@ pub spec fn is_divided(
     and added.needs == total - booked.needs
 }
 
-// The list names, once and in order, just those of the first `limit` windows that are too short.
-pub spec fn lists_short_windows(
+// The list has just those of the first `limit` windows that have an interval and can be served.
+pub spec fn lists_intervals(
+  items: [Size],
+  windows: [Window],
+  closed_days: [Int],
+  limit: Int,
+) -> Bool {
+  limit <= windows.size and (every item in items { item < limit }) and every item in 0..limit {
+    items.has(item)
+      == (windows[item].interval is not none and is_servable(windows[item], closed_days))
+  }
+}
+
+// The list names, once and in order, just those of the first `limit` windows that can't be served.
+pub spec fn lists_unserved(
   unserved: [Unserved],
   windows: [Window],
   closed_days: [Int],
@@ -108,13 +151,11 @@ pub spec fn lists_short_windows(
   limit <= windows.size
     and (every entry in unserved {
       entry.item < limit
-        and entry.available_days
-          == free_within(closed_days, windows[entry.item].first, windows[entry.item].last)
-        and entry.available_days < windows[entry.item].needs
+        and not is_servable(windows[entry.item], closed_days)
+        and describes(entry, windows[entry.item], closed_days)
     })
     and (every item in 0..limit {
-      free_within(closed_days, windows[item].first, windows[item].last) >= windows[item].needs
-        or any entry in unserved { entry.item == item }
+      is_servable(windows[item], closed_days) or any entry in unserved { entry.item == item }
     })
     and every j in 0..unserved.size {
       every i in 0..j { unserved[i].item < unserved[j].item }
