@@ -224,8 +224,6 @@ pub fn plan(windows: [Window], booked: [Int] = [], unavailable: [Int] = []) -> P
     if not visit.is_booked {
       not visit.members.is_empty() and visit.leeway.latest == visit.day
     }
-  } by {
-    pinned_visit_stays(visit, windows, needs.added, added_days, blocked_days, taken_days)
   }
 
   overlaps = visits.map(visit => leeway_module.overlap(visit.members, windows))

@@ -10,6 +10,7 @@
 import ./counting { are_disjoint, free_within, is_ascending, is_never_ahead, made_by, within }
 import ./day_list
 import ./intervals { Due }
+import ./runs { is_closed_run, meets_run }
 import ./window { Share }
 
 part choosing_proof
@@ -21,11 +22,34 @@ pub spec fn serves_all(days: [Int], windows: [Share], blocked: [Int]) -> Bool {
     and every window in windows { within(days, window.first, window.last) >= window.needs }
 }
 
-// Whether the window needs every free day from `day` to its end, and all of those are in `days`.
-pub spec fn is_pinned_by(window: Share, day: Int, days: [Int], blocked: [Int]) -> Bool {
-  window.first <= day <= window.last
-    and free_within(blocked, day, window.last) <= window.needs
-    and every later in day..=window.last { blocked.has(later) or days.has(later) }
+// Whether some item needs a visit in the run of `length` days that ends on `end`.
+pub spec fn asks_for(dues: [Due], end: Int, length: Int) -> Bool {
+  any due in dues { due.interval == length and due.day <= end <= due.last }
+}
+
+// Whether each such run has one of these days, or a booked one.
+pub spec fn keeps_all(days: [Int], dues: [Due], booked: [Int]) -> Bool {
+  every end: Int {
+    every length: Int {
+      if asks_for(dues, end, length) {
+        meets_run(booked, end, length) or meets_run(days, end, length)
+      }
+    }
+  }
+}
+
+// Whether each such run has a booked day or a free one.
+pub spec fn can_keep_all(dues: [Due], booked: [Int], blocked: [Int]) -> Bool {
+  (every due in dues {
+    due.interval >= 1 and Int.min_value() <= due.day - due.interval + 1 and due.day <= due.last
+  })
+    and every end: Int {
+      every length: Int {
+        if asks_for(dues, end, length) {
+          meets_run(booked, end, length) or not is_closed_run(blocked, end, length)
+        }
+      }
+    }
 }
 
 // Returns a day list that avoids the day list `blocked`. The `booked` days are among those. They
@@ -37,22 +61,24 @@ pub fn fewest_days(
   booked: [Int],
   blocked: [Int],
 ) -> List<Int> {
-  proved require is_ascending(blocked)
+  proved require is_ascending(booked),
+    is_ascending(blocked),
+    can_keep_all(first_dues, booked, blocked)
   proved require every window in windows {
     window.needs <= free_within(blocked, window.first, window.last)
   }
 
-  claim serves_all(result, windows, blocked)
-  claim every day in result {
-    any window in windows { is_pinned_by(window, day, result, blocked) }
+  claim serves_all(result, windows, blocked) and keeps_all(result, first_dues, booked)
+  claim every rival: List<Int> {
+    if serves_all(rival, windows, blocked) and keeps_all(rival, first_dues, booked) {
+      is_never_ahead(result, rival)
+    }
   }
 
   claim every rival: List<Int> {
-    if serves_all(rival, windows, blocked) { is_never_ahead(result, rival) }
-  }
-
-  claim every rival: List<Int> {
-    if serves_all(rival, windows, blocked) { result.size <= rival.size }
+    if serves_all(rival, windows, blocked) and keeps_all(rival, first_dues, booked) {
+      result.size <= rival.size
+    }
   } by {
     never_ahead_is_no_larger(result, rival)
   }
@@ -64,23 +90,34 @@ pub fn fewest_days(
   var chosen = List<Int>()
   for at, window in by_deadline {
     invariant serves_all(chosen, by_deadline[..at], blocked)
-
-    // Days are only ever added, so the window that a day was chosen for goes on pinning it.
-    invariant every day in chosen {
-      any other in windows { is_pinned_by(other, day, chosen, blocked) }
-    }
+    invariant is_heap(dues.items(), is_sooner) and can_keep_all(dues.items(), booked, blocked)
+    invariant is_left_to_do(dues.items(), first_dues, chosen, booked)
 
     // This is why the chosen days are both the fewest and the latest.
     invariant every rival: List<Int> {
-      if serves_all(rival, windows, blocked) { is_never_ahead(chosen, rival) }
+      if serves_all(rival, windows, blocked) and keeps_all(rival, first_dues, booked) {
+        is_never_ahead(chosen, rival)
+      }
     }
 
-    // Taking the windows by deadline is what keeps every chosen day from being after this one.
+    // Going by deadline is what keeps every chosen day from being after any that's still to come.
     invariant every day in chosen { at > 0 and day <= by_deadline[at - 1].last }
+    invariant every due in dues.items() { at == 0 or by_deadline[at - 1].last < due.day }
 
     spec before = chosen
+    spec dues_before = dues.items()
     keep_intervals(edit chosen, edit dues, window.last, booked, blocked)
+    spec between = chosen
+    prove every rival: List<Int> {
+      if serves_all(rival, windows, blocked) and keeps_all(rival, first_dues, booked) {
+        is_never_ahead(chosen, rival)
+      }
+    } by {
+      prove keeps_all(rival, dues_before, booked)
+    }
+
     top_up(edit chosen, window, blocked)
+    proof still_left_to_do(dues.items(), dues_before, first_dues, before, between, chosen, booked)
     prove every other in by_deadline[..at] {
       within(before, other.first, other.last) <= within(chosen, other.first, other.last)
     } by {
@@ -88,7 +125,24 @@ pub fn fewest_days(
     }
   }
 
+  spec before = chosen
+  spec dues_before = dues.items()
   keep_intervals(edit chosen, edit dues, Int.max_value(), booked, blocked)
+  proof still_left_to_do(dues.items(), dues_before, first_dues, before, chosen, chosen, booked)
+  prove every rival: List<Int> {
+    if serves_all(rival, windows, blocked) and keeps_all(rival, first_dues, booked) {
+      is_never_ahead(chosen, rival)
+    }
+  } by {
+    prove keeps_all(rival, dues_before, booked)
+  }
+
+  prove every window in windows {
+    within(before, window.first, window.last) <= within(chosen, window.first, window.last)
+  } by {
+    counting.subset_has_fewer(before, chosen, window.first, window.last)
+  }
+
   chosen
 }
 
@@ -102,19 +156,107 @@ fn keep_intervals(
   booked: [Int],
   blocked: [Int],
 ) {
+  proved require is_ascending(chosen),
+    is_ascending(booked),
+    is_ascending(blocked),
+    are_disjoint(chosen, blocked)
+  proved require is_heap(dues.items(), is_sooner), can_keep_all(dues.items(), booked, blocked)
+  proved require every day in chosen {
+    day <= date and every due in dues.items() { day <= due.day }
+  }
+
+  claim is_ascending(chosen) and are_disjoint(chosen, blocked)
+  claim is_heap(dues.items(), is_sooner) and can_keep_all(dues.items(), booked, blocked)
+  claim every day in old chosen { chosen.has(day) }
+  claim (every day in chosen { day <= date }) and every due in dues.items() { date < due.day }
+  claim is_left_to_do(dues.items(), (old dues).items(), chosen, booked)
+  claim every rival: List<Int> {
+    if serves_all(rival, [], blocked)
+        and keeps_all(rival, (old dues).items(), booked)
+        and is_never_ahead(old chosen, rival) {
+      is_never_ahead(chosen, rival)
+    }
+  }
+
   while dues.peek() is some(soonest) and soonest.day <= date {
+    decreases dues.items().sum(due => days_left(due))
+    invariant is_ascending(chosen) and are_disjoint(chosen, blocked)
+    invariant is_heap(dues.items(), is_sooner) and can_keep_all(dues.items(), booked, blocked)
+    invariant every day in old chosen { chosen.has(day) }
+    invariant every day in chosen {
+      day <= date and every due in dues.items() { day <= due.day }
+    }
+
+    invariant is_left_to_do(dues.items(), (old dues).items(), chosen, booked)
+    invariant every rival: List<Int> {
+      if serves_all(rival, [], blocked)
+          and keeps_all(rival, (old dues).items(), booked)
+          and is_never_ahead(old chosen, rival) {
+        is_never_ahead(chosen, rival)
+      }
+    }
+
+    spec before = chosen
+    spec dues_before = dues.items()
     due = dues.pop(is_sooner) else panic("the heap isn't empty")
+    spec rest = dues.items()
+    proof permutation_has_same_items(rest + [due], dues_before)
+    prove dues_before.has(due) and asks_for(dues_before, due.day, due.interval)
+    prove every other in rest { due.day <= other.day and dues_before.has(other) }
+    prove every other in dues_before { other == due or rest.has(other) }
     day = visit_in_time(edit chosen, due, booked, blocked)
     if due.after(day) is some(next) { dues.push(next, is_sooner) }
+    prove every other in rest { dues.items().has(other) }
+    prove every other in dues.items() { rest.has(other) or due.after(day) == other }
+    prove if due.after(day) is some(next) { dues.items().has(next) }
+    proof one_step(dues.items(), dues_before, due, day, chosen, booked)
+    proof still_left_to_do(
+      dues.items(),
+      dues_before,
+      (old dues).items(),
+      before,
+      chosen,
+      chosen,
+      booked,
+    )
   }
+
+  proof heap_root_is_minimum(dues.items(), is_sooner)
 }
 
 // Returns the day of a visit in the run that ends on the due day, and adds one if there's none.
 fn visit_in_time(edit chosen: List<Int>, due: Due, booked: [Int], blocked: [Int]) -> Int {
+  proved require is_ascending(chosen),
+    is_ascending(booked),
+    is_ascending(blocked),
+    are_disjoint(chosen, blocked)
+  proved require due.interval >= 1, Int.min_value() <= due.day - due.interval + 1
+  proved require every day in chosen { day <= due.day }
+  proved require meets_run(booked, due.day, due.interval)
+    or not is_closed_run(blocked, due.day, due.interval)
+  claim due.day - due.interval < result <= due.day and (booked.has(result) or chosen.has(result))
+  claim is_ascending(chosen) and are_disjoint(chosen, blocked)
+  claim (every day in old chosen { chosen.has(day) }) and every day in chosen { day <= due.day }
+  claim every rival: List<Int> {
+    if serves_all(rival, [], blocked)
+        and is_never_ahead(old chosen, rival)
+        and (meets_run(booked, due.day, due.interval) or meets_run(rival, due.day, due.interval)) {
+      is_never_ahead(chosen, rival)
+    }
+  }
+
   run = Share { first: due.day - (due.interval - 1), last: due.day }
   if day_list.latest_by(booked, due.day) is some(day) and run.first <= day { return day }
 
+  proof open_run_has_a_free_day(blocked, run.first, run.last)
+  prove every rival: List<Int> {
+    if serves_all(rival, [], blocked) and meets_run(rival, due.day, due.interval) {
+      serves_all(rival, [run], blocked)
+    }
+  }
+
   top_up(edit chosen, run, blocked)
+  prove within(chosen, run.first, run.last) >= 1
   chosen[chosen.size - 1]
 }
 
@@ -128,10 +270,6 @@ fn top_up(edit chosen: List<Int>, window: Share, blocked: [Int]) {
   proved require window.needs <= free_within(blocked, window.first, window.last)
   claim serves_all(chosen, [window], blocked)
   claim every day in old chosen { chosen.has(day) }
-  claim every day in chosen {
-    (old chosen).has(day) or is_pinned_by(window, day, chosen, blocked)
-  }
-
   claim every rival: List<Int> {
     if serves_all(rival, [window], blocked) and is_never_ahead(old chosen, rival) {
       is_never_ahead(chosen, rival)
@@ -177,11 +315,6 @@ fn top_up(edit chosen: List<Int>, window: Share, blocked: [Int]) {
   spec moved = tail
   chosen.append(tail)
   prove within(moved, window.first, window.last) == moved.size
-  prove every day in moved { is_pinned_by(window, day, chosen, blocked) } by {
-    counting.split_within(blocked, passed, day - 1, window.last)
-    counting.disjoint_days_fit([], blocked, passed, day - 1)
-  }
-
   prove every rival: List<Int> {
     if serves_all(rival, [window], blocked) and is_never_ahead(old chosen, rival) {
       is_never_ahead(chosen, rival)

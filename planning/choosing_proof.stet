@@ -78,3 +78,67 @@ proof fn full_tail_is_never_ahead(
     counting.disjoint_days_fit(rival, blocked, cut + 1, last)
   }
 }
+
+spec fn days_left(due: Due) -> Int { max(due.last - due.day + 1, 0) }
+
+// Whether `dues` asks only for runs that `earlier` did, and for all of those that have no visit.
+spec fn is_left_to_do(dues: [Due], earlier: [Due], chosen: [Int], booked: [Int]) -> Bool {
+  every end: Int {
+    every length: Int {
+      if asks_for(dues, end, length) {
+        asks_for(earlier, end, length)
+      } else {
+        not asks_for(earlier, end, length)
+          or meets_run(booked, end, length)
+          or meets_run(chosen, end, length)
+      }
+    }
+  }
+}
+
+proof fn still_left_to_do(
+  dues: [Due],
+  earlier: [Due],
+  earliest: [Due],
+  before: [Int],
+  between: [Int],
+  chosen: [Int],
+  booked: [Int],
+) {
+  require is_left_to_do(earlier, earliest, before, booked),
+    is_left_to_do(dues, earlier, between, booked)
+  require every day in before { chosen.has(day) }
+  require every day in between { chosen.has(day) }
+  claim is_left_to_do(dues, earliest, chosen, booked)
+}
+
+// A visit on `day` is in every run from the one that's due until the item is next due.
+proof fn one_step(dues: [Due], earlier: [Due], due: Due, day: Int, chosen: [Int], booked: [Int]) {
+  require earlier.has(due),
+    due.day - due.interval < day <= due.day,
+    booked.has(day) or chosen.has(day)
+  require every other in earlier { other == due or dues.has(other) }
+  require every other in dues {
+    earlier.has(other)
+      or (other.day == day + due.interval
+        and other.interval == due.interval
+        and other.last == due.last)
+  }
+
+  require due.last < day + due.interval or any other in dues {
+    other.day == day + due.interval and other.interval == due.interval and other.last == due.last
+  }
+
+  claim is_left_to_do(dues, earlier, chosen, booked)
+}
+
+proof fn open_run_has_a_free_day(blocked: [Int], first: Int, last: Int) {
+  require is_ascending(blocked), any day in first..=last { not blocked.has(day) }
+  claim free_within(blocked, first, last) >= 1
+
+  prove every day in first..=last {
+    if not blocked.has(day) { free_within(blocked, first, last) >= 1 }
+  } by {
+    counting.disjoint_days_fit([day], blocked, first, last)
+  }
+}

@@ -1,5 +1,6 @@
 // When an item with an interval falls due. It goes from one visit to the next, so the work depends
 // on how many visits it has, and not on its window's width.
+import ./counting { is_ascending }
 import ./day_list
 import ./window { Span, Window }
 
@@ -14,6 +15,15 @@ pub type Rounds = Map<Size, Round>
 
 // The window's Nth day, or none if it has no interval or is shorter than that.
 pub fn first_due(window: Window) -> Due? {
+  proved require window.interval is not some(days) or days >= 1
+  claim (result is not none)
+    == (window.interval is some(days) and window.first + days - 1 <= window.last)
+  claim if result is some(due) {
+    window.interval == due.interval
+      and due.day == window.first + due.interval - 1
+      and due.last == window.last
+  }
+
   interval = try window.interval
   day = try window.first.checked_add(interval - 1)
   if day <= window.last { Due { day, interval, last: window.last } } else { none }
@@ -21,6 +31,12 @@ pub fn first_due(window: Window) -> Due? {
 
 // When the item is next due after a visit on `visit_day`, or none if its window has ended by then.
 pub fn Due.after(self, visit_day: Int) -> Due? {
+  proved require @interval >= 1
+  claim (result is not none) == (visit_day + @interval <= @last)
+  claim if result is some(due) {
+    due.day == visit_day + @interval and due.interval == @interval and due.last == @last
+  }
+
   day = try visit_day.checked_add(@interval)
   if day <= @last { Due { ..self, day } } else { none }
 }

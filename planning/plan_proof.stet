@@ -86,34 +86,3 @@ proof fn booked_then_latest(
 
   claim takes_preferred_visits(visits, item, windows[item])
 }
-
-// The window that pins an added visit's day is one of its members, and has no free day after it.
-proof fn pinned_visit_stays(
-  visit: Visit,
-  windows: [Window],
-  shares: [Share],
-  added_days: [Int],
-  blocked_days: [Int],
-  taken_days: [Int],
-) {
-  require is_ascending(added_days),
-    is_ascending(blocked_days),
-    counting.are_disjoint(added_days, blocked_days)
-  require counting.is_union(taken_days, blocked_days, added_days), have_same_days(shares, windows)
-  require not visit.is_booked, has_exact_members(visit, shares, added_days)
-  require has_exact_leeway(visit, windows, taken_days)
-  require any share in shares {
-    choosing.is_pinned_by(share, visit.day, added_days, blocked_days)
-  }
-
-  claim not visit.members.is_empty() and visit.leeway.latest == visit.day
-
-  prove every item, share in shares {
-    if choosing.is_pinned_by(share, visit.day, added_days, blocked_days) {
-      visit.members.has(item) and visit.leeway.latest == visit.day
-    }
-  } by {
-    counting.disjoint_days_fit(added_days, blocked_days, visit.day, share.last)
-    prove visit.day <= visit.leeway.latest <= share.last
-  }
-}
