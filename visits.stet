@@ -313,7 +313,7 @@ fn all_visits(
   claim every date: Int { added_by(result, date) == made_by(added_days, date) }
   claim every visit in result { suits_members(visit, windows) }
   claim every visit in result { has_its_share(visit, needs, booked_days, added_days) }
-  claim every visit in result { has_exact_leeway(visit, windows, taken_days) }
+  claim every visit in result { has_exact_leeway(visit, windows, rounds, taken_days) }
   claim every item in 0..windows.size {
     visits_received(result, item) == needs.booked[item].needs + needs.added[item].needs
   }
@@ -344,7 +344,7 @@ fn visits_on(
     added_by(result, date) == if is_booked { 0 } else { made_by(days, date) }
   }
 
-  claim every visit in result { has_exact_leeway(visit, windows, taken_days) }
+  claim every visit in result { has_exact_leeway(visit, windows, rounds, taken_days) }
   claim every visit in result { has_exact_members(visit, shares, days) }
   claim every item, share in shares { visits_received(result, item) == share.needs }
 

@@ -20,6 +20,14 @@ pub spec fn is_among_latest(day: Int, window: Share, days: [Int]) -> Bool {
   window.first <= day <= window.last and within(days, day, window.last) <= window.needs
 }
 
+pub spec fn is_member(item: Size, day: Int, window: Share, rounds: Rounds, days: [Int]) -> Bool {
+  if rounds.get(item) is some(round) {
+    round.days.has(day)
+  } else {
+    is_among_latest(day, window, days)
+  }
+}
+
 // Returns, for each day in the day list, the positions of the windows that it serves.
 //
 // A window with days to spare takes the latest. Those are the furthest from its start, so it holds
@@ -27,11 +35,22 @@ pub spec fn is_among_latest(day: Int, window: Share, days: [Int]) -> Bool {
 pub fn members_by_day(windows: [Share], rounds: Rounds, days: [Int]) -> List<List<Size>> {
   proved require is_ascending(days)
   proved require every window in windows { window.needs <= within(days, window.first, window.last) }
+  proved require every item, round in rounds {
+    item < windows.size
+      and is_ascending(round.days)
+      and every day in round.days { windows[item].first <= day <= windows[item].last }
+  }
+
   claim result.size == days.size
   claim every at, day in days { are_inside(result[at], day, windows, windows.size) }
-  claim every item, window in windows { result.count(group => group.has(item)) == window.needs }
+  claim every item, window in windows {
+    rounds.has(item) or result.count(group => group.has(item)) == window.needs
+  }
+
   claim every at, day in days {
-    every item, window in windows { result[at].has(item) == is_among_latest(day, window, days) }
+    every item, window in windows {
+      result[at].has(item) == is_member(item, day, window, rounds, days)
+    }
   }
 
   var members = List.filled(days.size, List<Size>())
@@ -39,8 +58,13 @@ pub fn members_by_day(windows: [Share], rounds: Rounds, days: [Int]) -> List<Lis
     invariant every at, day in days { are_inside(members[at], day, windows, item) }
     invariant every at, day in days {
       every done in 0..item {
-        members[at].has(done) == is_among_latest(day, windows[done], days)
+        members[at].has(done) == is_member(done, day, windows[done], rounds, days)
       }
+    }
+
+    invariant members.size == days.size
+    invariant every done in 0..item {
+      rounds.has(done) or members.count(group => group.has(done)) == windows[done].needs
     }
 
     if rounds.get(item) is some(round) {
@@ -78,7 +102,20 @@ fn join(edit groups: [List<Size>], item: Size, start: Size, end: Size) {
 
 // Adds a new item to the group of each of its own days that's in `days`.
 fn join_on(edit groups: [List<Size>], item: Size, own: [Int], days: [Int]) {
-  for day in own {
+  proved require is_ascending(own), is_ascending(days), groups.size == days.size
+  claim every at, before in old groups {
+    groups[at] == if own.has(days[at]) { before + [item] } else { before }
+  }
+
+  claim every other in 0..item {
+    groups.count(group => group.has(other)) == (old groups).count(group => group.has(other))
+  }
+
+  for done, day in own {
+    invariant every at, before in old groups {
+      groups[at] == if own[..done].has(days[at]) { before + [item] } else { before }
+    }
+
     at = day_list.count_before(days, day)
     if days.get(at) == day { groups[at].push(item) }
   }

@@ -2,6 +2,7 @@
 // on how many visits it has, and not on its window's width.
 import ./counting { is_ascending }
 import ./day_list
+import ./runs { keeps_interval, meets_run }
 import ./window { Span, Window }
 
 // An item needs a visit in the `interval` days that end on `day`. Its window ends on `last`.
@@ -10,19 +11,36 @@ pub data Due { day: Int, interval: Int, last: Int }
 // A served item that has an interval, and the day list of its visits.
 pub data Round { window: Window, days: List<Int> }
 
+pub spec fn is_sound(round: Round) -> Bool {
+  round.window.interval is not none
+    and is_ascending(round.days)
+    and keeps_interval(round.days, round.window)
+    and every day in round.days { round.window.first <= day <= round.window.last }
+}
+
+// Whether the item's visit on `day` could be on `other`, with the rest left in place.
+pub spec fn could_move(round: Round, day: Int, other: Int) -> Bool {
+  round.window.first <= other <= round.window.last
+    and keeps_interval(round.days.filter(own => own != day) + [other], round.window)
+}
+
 // The rounds, by item.
 pub type Rounds = Map<Size, Round>
+
+// Whether `next` says when the item is due after a visit on `day`.
+pub spec fn is_next_due(next: Due?, window: Window, day: Int) -> Bool {
+  interval = window.interval else return next is none
+  due = next else return day + interval > window.last
+  due.day == day + interval
+    and due.day <= due.last
+    and due.interval == interval
+    and due.last == window.last
+}
 
 // The window's Nth day, or none if it has no interval or is shorter than that.
 pub fn first_due(window: Window) -> Due? {
   proved require window.interval is not some(days) or days >= 1
-  claim (result is not none)
-    == (window.interval is some(days) and window.first + days - 1 <= window.last)
-  claim if result is some(due) {
-    window.interval == due.interval
-      and due.day == window.first + due.interval - 1
-      and due.last == window.last
-  }
+  claim is_next_due(result, window, window.first - 1)
 
   interval = try window.interval
   day = try window.first.checked_add(interval - 1)
@@ -43,18 +61,40 @@ pub fn Due.after(self, visit_day: Int) -> Due? {
 
 // Whether visits on these days of the window keep its interval. They may be in any order.
 pub fn is_kept(window: Window, days: [Int]) -> Bool {
+  proved require window.interval is some(interval) and interval >= 1
+  proved require every day in days { window.first <= day <= window.last }
+  claim result == keeps_interval(days, window)
+
+  spec interval = window.interval else 1
+  in_order = days.sorted()
   var next = first_due(window)
-  for day in days.sorted() {
+  for at, day in in_order {
+    invariant is_next_due(next, window, if at == 0 { window.first - 1 } else { in_order[at - 1] })
+    invariant at == 0 or every end in window.first + interval - 1..in_order[at - 1] + interval {
+      meets_run(days, end, interval)
+    }
+
     due = next else return true
-    if day > due.day { return false }
+    if day > due.day {
+      prove not meets_run(days, due.day, interval)
+      return false
+    }
+
+    prove days.has(day)
     next = due.after(day)
   }
 
+  prove if next is some(due) { not meets_run(days, due.day, interval) }
   next is none
 }
 
 // Where in its window the item's visit on `day` could be, with its others left in place.
 pub fn Round.room(self, day: Int) -> Span {
+  proved require is_sound(self), @days.has(day)
+  claim every other: Int {
+    (result.first <= other <= result.last) == could_move(self, day, other)
+  }
+
   whole = Span { first: @window.first, last: @window.last }
   interval = @window.interval else return whole
 
@@ -62,6 +102,50 @@ pub fn Round.room(self, day: Int) -> Span {
   at = day_list.count_before(@days, day)
   previous: i128 = if at > 0 { @days[at - 1] } else { i128(@window.first) - 1 }
   next: i128 = if at + 1 < @days.size { @days[at + 1] } else { i128(@window.last) + 1 }
+  prove every other: Int {
+    could_move(self, day, other)
+      == (@window.first <= other <= @window.last
+        and (next - previous <= interval or next - interval <= other <= previous + interval))
+  } by {
+    gap_limits_the_move(self, at, interval, previous, next, other)
+  }
+
   if next - previous <= interval { return whole }
   Span { first: Int(next - interval), last: Int(previous + interval) }
+}
+
+// Only the runs between the visit's two neighbors can lose their last visit. If there are any, the
+// new day has to be in the first and the last of them, and then it's in them all.
+proof fn gap_limits_the_move(
+  round: Round,
+  at: Int,
+  interval: Int,
+  previous: Int,
+  next: Int,
+  other: Int,
+) {
+  spec window = round.window
+  spec days = round.days
+
+  require is_sound(round), window.interval is some(own) and own == interval, 0 <= at < days.size
+  require previous == if at > 0 { days[at - 1] } else { window.first - 1 }
+  require next == if at + 1 < days.size { days[at + 1] } else { window.last + 1 }
+
+  claim keeps_interval(days.filter(own => own != days[at]) + [other], window)
+    == (next - previous <= interval or next - interval <= other <= previous + interval)
+
+  spec moved = days.filter(own => own != days[at]) + [other]
+  prove every day in moved { day == other or day <= previous or next <= day }
+  prove moved.has(other) and every day in days { day == days[at] or moved.has(day) }
+  prove (at == 0 or moved.has(previous)) and (at + 1 == days.size or moved.has(next))
+  if next - previous <= interval or next - interval <= other <= previous + interval {
+    prove every end in window.first + interval - 1..=window.last {
+      meets_run(moved, end, interval)
+    } by {
+      prove meets_run(days, end, interval)
+    }
+  } else {
+    prove not meets_run(moved, previous + interval, interval)
+      or not meets_run(moved, next - 1, interval)
+  }
 }

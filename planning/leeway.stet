@@ -1,7 +1,8 @@
 // Works out how far a visit can slide.
 import ./counting { is_ascending }
 import ./day_list
-import ./intervals { Rounds }
+import ./intervals { Rounds, could_move, is_sound }
+import ./runs
 import ./window { Span, Window }
 
 // The first and last days on which a visit could serve the same items. Both ends are days that it
@@ -14,6 +15,19 @@ pub spec fn suits_all(day: Int, members: [Size], windows: [Window]) -> Bool {
   }
 }
 
+// Whether the members' visit on `day` could be on `other` instead.
+pub spec fn suits_move(
+  day: Int,
+  other: Int,
+  members: [Size],
+  windows: [Window],
+  rounds: Rounds,
+) -> Bool {
+  suits_all(other, members, windows) and every item in members {
+    rounds.get(item) is not some(round) or could_move(round, day, other)
+  }
+}
+
 // Whether the leeway's ends are the first and last of `day` and the free days that suit the
 // members.
 pub spec fn is_exact(
@@ -21,16 +35,16 @@ pub spec fn is_exact(
   day: Int,
   members: [Size],
   windows: [Window],
+  rounds: Rounds,
   taken: [Int],
 ) -> Bool {
   leeway.earliest <= day <= leeway.latest
-    and suits_all(leeway.earliest, members, windows)
-    and suits_all(leeway.latest, members, windows)
     and (leeway.earliest == day or not taken.has(leeway.earliest))
     and (leeway.latest == day or not taken.has(leeway.latest))
     and every other: Int {
-      if suits_all(other, members, windows) and not taken.has(other) {
-        leeway.earliest <= other <= leeway.latest
+      if other == day or not taken.has(other) {
+        suits_move(day, other, members, windows, rounds)
+          == (leeway.earliest <= other <= leeway.latest)
       }
     }
 }
@@ -55,13 +69,29 @@ pub fn overlap(members: [Size], windows: [Window]) -> Span {
 // list `taken` has the unavailable days and those of all the visits.
 pub fn of(day: Int, members: [Size], windows: [Window], rounds: Rounds, taken: [Int]) -> Leeway {
   proved require is_ascending(taken), suits_all(day, members, windows)
-  claim is_exact(result, day, members, windows, taken)
+  proved require every item in members {
+    rounds.get(item) is not some(round) or (is_sound(round) and round.days.has(day))
+  }
+
+  claim is_exact(result, day, members, windows, rounds, taken)
 
   shared = overlap(members, windows)
   var first = shared.first, last = shared.last
-  for item in members {
+  for at, item in members {
+    invariant first <= day <= last
+    invariant every other: Int {
+      (first <= other <= last)
+        == (shared.first <= other <= shared.last and every done in members[..at] {
+          rounds.get(done) is not some(round) or could_move(round, day, other)
+        })
+    }
+
     round = rounds.get(item) else continue
     room = round.room(day)
+    prove could_move(round, day, day) by {
+      runs.more_days_keep_it(round.days, round.days.filter(own => own != day) + [day], round.window)
+    }
+
     first = max(first, room.first)
     last = min(last, room.last)
   }

@@ -31,12 +31,17 @@ proof fn visit_days_add_up(booked_days: [Int], booked: [Int], extra: [Int], firs
   }
 }
 
-spec fn has_exact_leeway(visit: Visit, windows: [Window], taken_days: [Int]) -> Bool {
+spec fn has_exact_leeway(
+  visit: Visit,
+  windows: [Window],
+  rounds: Rounds,
+  taken_days: [Int],
+) -> Bool {
   if visit.is_booked {
     return visit.leeway.earliest == visit.day and visit.leeway.latest == visit.day
   }
 
-  leeway_module.is_exact(visit.leeway, visit.day, visit.members, windows, taken_days)
+  leeway_module.is_exact(visit.leeway, visit.day, visit.members, windows, rounds, taken_days)
 }
 
 // Whether the two lists differ only in how many visits each window needs.

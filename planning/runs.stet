@@ -28,3 +28,32 @@ pub spec fn can_keep_interval(window: Window, closed: [Int]) -> Bool {
   interval = window.interval else return true
   interval >= 1 and not has_closed_run(closed, window.first, window.last, interval)
 }
+
+pub spec fn is_latest_by(day: Int, date: Int, days: [Int]) -> Bool {
+  days.has(day) and day <= date and every other in days { other <= day or date < other }
+}
+
+// The day on which an item is due, once it has joined the first `count` of these visits.
+pub spec fn due_day(window: Window, interval: Int, joined: [Int], count: Int) -> Int {
+  if 0 < count <= joined.size { joined[count - 1] + interval } else { window.first + interval - 1 }
+}
+
+// Whether `joined` has the latest of the days each time that the item is due inside its window.
+pub spec fn are_joined_when_due(joined: [Int], window: Window, days: [Int]) -> Bool {
+  interval = window.interval else return joined.is_empty()
+  due_day(window, interval, joined, joined.size) > window.last and every count, day in joined {
+    due = due_day(window, interval, joined, count)
+    due <= window.last and is_latest_by(day, due, days)
+  }
+}
+
+pub proof fn more_days_keep_it(days: [Int], more: [Int], window: Window) {
+  require every day in days { more.has(day) }
+  claim if keeps_interval(days, window) { keeps_interval(more, window) }
+
+  if window.interval is some(interval) {
+    prove every end in window.first + interval - 1..=window.last {
+      if meets_run(days, end, interval) { meets_run(more, end, interval) }
+    }
+  }
+}
