@@ -1,5 +1,6 @@
 // The words in which `plan` states its guarantees. They're defined from the caller's own lists, and
-// use none of the planner's code.
+// use none of the planner's code. planning/runs.stet has the terms for runs of days, such as
+// `keeps_interval`, and planning/closures.stet has `is_earliest`.
 part of visits
 
 pub spec fn is_inside(day: Int, window: Window) -> Bool { window.first <= day <= window.last }
@@ -14,9 +15,26 @@ pub spec fn available_days(window: Window, unavailable: [Int]) -> Int {
   range_list(window.first, window.last + 1).count(day => not unavailable.has(day))
 }
 
-// All that the item needs if its window has enough available days, and otherwise none.
+pub spec fn can_be_served(window: Window, unavailable: [Int]) -> Bool {
+  available_days(window, unavailable) >= window.needs
+    and runs.can_keep_interval(window, unavailable)
+}
+
+// Whether visits on these days would serve the item, whatever the planner thinks.
+pub spec fn would_serve(days: [Int], window: Window, unavailable: [Int]) -> Bool {
+  (every day in days { not unavailable.has(day) })
+    and range_list(window.first, window.last + 1).count(day => days.has(day)) >= window.needs
+    and keeps_interval(days, window)
+}
+
+// All that the item needs if it can be served, and otherwise none. An interval may call for more.
 pub spec fn visits_due(window: Window, unavailable: [Int]) -> Int {
-  if available_days(window, unavailable) >= window.needs { window.needs } else { 0 }
+  if can_be_served(window, unavailable) { window.needs } else { 0 }
+}
+
+// Whether the item has an interval, and can be served.
+pub spec fn has_interval_to_keep(window: Window, unavailable: [Int]) -> Bool {
+  window.interval is not none and can_be_served(window, unavailable)
 }
 
 pub spec fn has_one_visit_a_day(visits: [Visit]) -> Bool {
@@ -43,6 +61,17 @@ pub spec fn visits_received(visits: [Visit], item: Int) -> Int {
   visits.count(visit => visit.members.has(item))
 }
 
+pub spec fn days_of(item: Size, visits: [Visit]) -> [Int] {
+  claim result.size == visits_received(visits, item)
+  claim every day in result {
+    any visit in visits { visit.day == day and visit.members.has(item) }
+  }
+
+  claim every visit in visits { not visit.members.has(item) or result.has(visit.day) }
+
+  visits.filter(visit => visit.members.has(item)).map(visit => visit.day)
+}
+
 // A booked visit comes before an added one, and otherwise the later comes first.
 pub spec fn is_preferred(visit: Visit, other: Visit) -> Bool {
   if visit.is_booked == other.is_booked { visit.day > other.day } else { visit.is_booked }
@@ -59,16 +88,40 @@ pub spec fn takes_preferred_visits(visits: [Visit], item: Int, window: Window) -
   }
 }
 
-// The list names, once and in order, just the items whose windows have too few available days.
+// The item is a member on the days in `when_due`, and on as many more as it then still needs, which
+// are the preferred ones among the others.
+pub spec fn takes_the_rest(visits: [Visit], item: Size, window: Window, when_due: [Int]) -> Bool {
+  (every day in when_due { days_of(item, visits).has(day) })
+    and visits_received(visits, item) == max(window.needs, when_due.size)
+    and takes_preferred_visits(visits.filter(visit => not when_due.has(visit.day)), item, window)
+}
+
+pub spec fn joins_when_due(visits: [Visit], item: Size, window: Window) -> Bool {
+  any when_due: List<Int> {
+    runs.are_joined_when_due(when_due, window, visits.map(visit => visit.day))
+      and takes_the_rest(visits, item, window, when_due)
+  }
+}
+
+pub spec fn describes(entry: Unserved, window: Window, unavailable: [Int]) -> Bool {
+  entry.available_days == min(available_days(window, unavailable), 1 << 56)
+    and entry.available_days + entry.more_available_days == available_days(window, unavailable)
+    and if window.interval is some(interval) and interval >= 1 {
+      closures.is_earliest(entry.closure, window, interval, unavailable)
+    } else {
+      entry.closure is none
+    }
+}
+
+// The list names, once and in order, just the items that can't be served.
 pub spec fn names_unserved(unserved: [Unserved], windows: [Window], unavailable: [Int]) -> Bool {
   (every entry in unserved {
     entry.item < windows.size
-      and entry.available_days == available_days(windows[entry.item], unavailable)
-      and entry.available_days < windows[entry.item].needs
+      and not can_be_served(windows[entry.item], unavailable)
+      and describes(entry, windows[entry.item], unavailable)
   })
     and (every item, window in windows {
-      available_days(window, unavailable) >= window.needs
-        or any entry in unserved { entry.item == item }
+      can_be_served(window, unavailable) or any entry in unserved { entry.item == item }
     })
     and every j in 0..unserved.size {
       every i in 0..j { unserved[i].item < unserved[j].item }
@@ -76,13 +129,15 @@ pub spec fn names_unserved(unserved: [Unserved], windows: [Window], unavailable:
 }
 
 // Whether visits on the `extra` days, listed in order, would also do: none is unavailable or booked
-// already, and with the booked ones they give every item the visits that it's due.
+// already, and with the booked ones they give every item the visits that it's due, and keep
+// every interval that can be kept.
 pub spec fn would_do(extra: [Int], windows: [Window], booked: [Int], unavailable: [Int]) -> Bool {
   is_ascending(extra)
     and (every day in extra { not unavailable.has(day) and not booked.has(day) })
     and every window in windows {
       range_list(window.first, window.last + 1).count(day => booked.has(day) or extra.has(day))
-        >= visits_due(window, unavailable)
+          >= visits_due(window, unavailable)
+        and (not can_be_served(window, unavailable) or keeps_interval(booked + extra, window))
     }
 }
 
@@ -102,7 +157,42 @@ pub spec fn could_be_on(
     or (not visit.is_booked
       and not unavailable.has(day)
       and (every other in visits { other.day != day })
-      and every item in visit.members { item < windows.size and is_inside(day, windows[item]) })
+      and every item in visit.members {
+        item < windows.size
+          and is_inside(day, windows[item])
+          and keeps_interval(
+            days_of(item, visits).filter(own => own != visit.day) + [day],
+            windows[item],
+          )
+      })
+}
+
+// The item's days, once each visit is on the day at its position in `days`.
+pub spec fn days_after_move(item: Size, days: [Int], visits: [Visit]) -> [Int] {
+  claim every day in result {
+    any at, visit in visits { days.get(at) == day and visit.members.has(item) }
+  }
+
+  claim every at, visit in visits {
+    at >= days.size or not visit.members.has(item) or result.has(days[at])
+  }
+
+  range_list(0, min(visits.size, days.size))
+    .filter(at => visits[at].members.has(item))
+    .map(at => days[at])
+}
+
+// Whether no served item is overdue once the visits are on `days`.
+pub spec fn keeps_intervals(
+  days: [Int],
+  visits: [Visit],
+  windows: [Window],
+  unavailable: [Int],
+) -> Bool {
+  every item, window in windows {
+    not can_be_served(window, unavailable)
+      or keeps_interval(days_after_move(item, days, visits), window)
+  }
 }
 
 // Whether the visits could all move at once, each to the day at its position in `days`.
@@ -112,11 +202,16 @@ pub spec fn could_all_be_on(
   windows: [Window],
   unavailable: [Int],
 ) -> Bool {
-  days.size == visits.size and are_distinct(days) and every at, visit in visits {
-    (days[at] == visit.day or not visit.is_booked)
-      and not unavailable.has(days[at])
-      and every item in visit.members { item < windows.size and is_inside(days[at], windows[item]) }
-  }
+  days.size == visits.size
+    and are_distinct(days)
+    and keeps_intervals(days, visits, windows, unavailable)
+    and every at, visit in visits {
+      (days[at] == visit.day or not visit.is_booked)
+        and not unavailable.has(days[at])
+        and every item in visit.members {
+          item < windows.size and is_inside(days[at], windows[item])
+        }
+    }
 }
 
 // Whether the item has a visit on `day`, once each visit is on the day at its position in `days`.
@@ -140,7 +235,9 @@ pub spec fn is_harmless_move(
   days.size == visits.size
     and (every day in days { not unavailable.has(day) })
     and (every at, visit in visits { days[at] == visit.day or not booked.has(visit.day) })
+    and keeps_intervals(days, visits, windows, unavailable)
     and every item, window in windows {
-      days_served(item, window.first, window.last, days, visits) == visits_due(window, unavailable)
+      served = days_served(item, window.first, window.last, days, visits)
+      served == visits_received(visits, item) and served >= visits_due(window, unavailable)
     }
 }

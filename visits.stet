@@ -15,13 +15,18 @@ import ./planning/counting {
 }
 import ./planning/day_list
 import ./planning/grouping
-import ./planning/intervals { Round, Rounds }
+import ./planning/intervals { Due, Round, Rounds, is_first_due }
 import ./planning/joining
 import ./planning/leeway as leeway_module
 import ./planning/needs as needs_module { Needs }
+import ./planning/runs { keeps_interval }
 import ./planning/window as window_module { Share, Span }
 
-part rules, planning/plan_proof, planning/move_proof
+part rules
+part planning/plan_proof
+part planning/interval_proof
+part planning/move_proof
+part planning/waiting_proof
 
 pub type Window = window_module.Window
 pub type Leeway = leeway_module.Leeway
@@ -47,6 +52,7 @@ pub type Plan {
   claim has_one_visit_a_day(@visits)
   claim is_ascending(@closed_days) and is_ascending(@taken_days)
   claim @overlaps.size == @visits.size
+  claim every item, round in @rounds { is_round_of(item, round, @visits, @overlaps) }
 
 // Such a visit can neither stay nor move, so the caller has to decide which of the two is wrong.
 pub data BookedOnUnavailableDay { day: Int }
@@ -75,15 +81,34 @@ pub fn plan(windows: [Window], booked: [Int] = [], unavailable: [Int] = []) -> P
 
   claim if succeeds {
     every item, window in windows {
-      visits_received(result.visits, item) == visits_due(window, unavailable)
+      if has_interval_to_keep(window, unavailable) {
+        joins_when_due(result.visits, item, window)
+      } else {
+        visits_received(result.visits, item) == visits_due(window, unavailable)
+          and takes_preferred_visits(result.visits, item, window)
+      }
     }
   }
 
+  claim if succeeds { names_unserved(result.unserved, windows, unavailable) }
+
+  // An item that isn't named is never overdue or short of visits.
   claim if succeeds {
-    every item, window in windows { takes_preferred_visits(result.visits, item, window) }
+    every item, window in windows {
+      (any entry in result.unserved { entry.item == item })
+        or (keeps_interval(days_of(item, result.visits), window)
+          and visits_received(result.visits, item) >= window.needs)
+    }
   }
 
-  claim if succeeds { names_unserved(result.unserved, windows, unavailable) }
+  // One that's named couldn't have been served on any days.
+  claim if succeeds {
+    every entry in result.unserved {
+      every days: List<Int> {
+        entry.item < windows.size and not would_serve(days, windows[entry.item], unavailable)
+      }
+    }
+  }
 
   // No other choice of days adds fewer visits.
   claim if succeeds {
@@ -148,7 +173,24 @@ pub fn plan(windows: [Window], booked: [Int] = [], unavailable: [Int] = []) -> P
     }
   }
 
-  // However many visits move at once, no booking is lost and no item loses a visit.
+  // A move that's allowed alone is allowed with the others staying, so the next claim covers it
+  // too.
+  claim if succeeds {
+    every at, visit in result.visits {
+      every day: Int {
+        if result.can_move(visit, day) {
+          could_all_be_on(
+            result.visits.map(own => own.day).with_item_at(at, day),
+            result.visits,
+            windows,
+            unavailable,
+          )
+        }
+      }
+    }
+  }
+
+  // However many visits move at once, no booking is lost, and no item loses a visit or is overdue.
   claim if succeeds {
     every days: List<Int> {
       if result.can_move_all(days) {
@@ -163,13 +205,15 @@ pub fn plan(windows: [Window], booked: [Int] = [], unavailable: [Int] = []) -> P
     fail BookedOnUnavailableDay { day: clash }
   }
 
+  prove are_same_days(booked_days, booked) and are_same_days(closed_days, unavailable)
   prove every window in windows {
-    free_within(closed_days, window.first, window.last) == available_days(window, unavailable)
+    needs_module.is_servable(window, closed_days) == can_be_served(window, unavailable)
   } by {
-    free_days_are_available(closed_days, unavailable, window.first, window.last)
+    closed_days_agree(window, closed_days, unavailable)
   }
 
   needs = needs_module.divide(windows, booked_days, closed_days)
+  proof unserved_are_named(needs.unserved, windows, closed_days, unavailable)
   blocked_days = day_list.union(booked_days, closed_days)
   prove every window in needs.added {
     window.needs <= free_within(blocked_days, window.first, window.last)
@@ -178,31 +222,30 @@ pub fn plan(windows: [Window], booked: [Int] = [], unavailable: [Int] = []) -> P
     counting.disjoint_days_fit(booked_days, closed_days, window.first, window.last)
   }
 
-  first_dues = needs.with_intervals.filter_map(item => intervals.first_due(windows[item]))
+  prove are_kept_items(needs.with_intervals, windows, unavailable)
+  first_dues = intervals.first_dues(needs.with_intervals, windows)
+  proof all_dues_are_listed(first_dues, needs.with_intervals, windows, unavailable)
+  proof dues_can_be_kept(first_dues, windows, unavailable, booked_days, blocked_days)
   added_days = choosing.fewest_days(needs.added, first_dues, booked_days, blocked_days)
+  prove asks_for_the_rest(needs.added, windows, booked_days, unavailable)
+  prove every day: Int {
+    blocked_days.has(day) == (booked.has(day) or unavailable.has(day))
+  }
+
   prove every extra: List<Int> {
     if would_do(extra, windows, booked, unavailable) {
       added_days.size <= extra.size and is_never_ahead(added_days, extra)
     }
   } by {
-    prove every window in needs.added {
-      within(extra, window.first, window.last) >= window.needs
-    } by {
-      visit_days_add_up(booked_days, booked, extra, window.first, window.last)
-    }
-
-    prove choosing.serves_all(extra, needs.added, blocked_days)
+    same_problem(
+      extra, windows, booked, unavailable, needs.added, first_dues, booked_days, blocked_days,
+    )
   }
 
-  prove would_do(added_days, windows, booked, unavailable) by {
-    prove every item, window in windows {
-      range_list(window.first, window.last + 1).count(day => booked.has(day) or added_days.has(day))
-        >= visits_due(window, unavailable)
-    } by {
-      prove within(added_days, window.first, window.last) >= needs.added[item].needs
-      visit_days_add_up(booked_days, booked, added_days, window.first, window.last)
-    }
-  }
+  proof same_problem(
+    added_days, windows, booked, unavailable, needs.added, first_dues, booked_days, blocked_days,
+  )
+  prove would_do(added_days, windows, booked, unavailable)
 
   taken_days = day_list.union(blocked_days, added_days)
   prove every day: Int {
@@ -214,20 +257,76 @@ pub fn plan(windows: [Window], booked: [Int] = [], unavailable: [Int] = []) -> P
     counting.union_has(taken_days, blocked_days, added_days, day)
   }
 
+  proof kept_items_are_served(
+    needs.with_intervals, windows, booked, unavailable, booked_days, added_days,
+  )
   rounds = joining.rounds_for(needs.with_intervals, windows, booked_days, added_days)
   visits = all_visits(windows, needs, rounds, booked_days, added_days, taken_days)
-  prove every item, window in windows { takes_preferred_visits(visits, item, window) } by {
-    booked_then_latest(visits, needs, booked_days, added_days, windows, item)
+  prove are_rounds(rounds, visits, windows, unavailable)
+  prove every item, window in windows {
+    if not has_interval_to_keep(window, unavailable) {
+      visits_received(visits, item) == visits_due(window, unavailable)
+        and takes_preferred_visits(visits, item, window)
+    }
+  } by {
+    booked_then_latest(visits, needs, rounds, booked_days, added_days, windows, item)
+  }
+
+  proof rounds_join_when_due(rounds, visits, windows, unavailable, booked_days, added_days)
+  proof plan_is_good(rounds, visits, windows, booked, unavailable)
+  prove every day: Int {
+    taken_days.has(day) == (unavailable.has(day) or any other in visits { other.day == day })
   }
 
   prove every visit in visits {
+    has_right_leeway(visit, visits, windows, unavailable, taken_days)
+  } by {
+    leeway_is_right(visit, visits, windows, booked, unavailable, rounds, taken_days)
+  }
+
+  prove every at, visit in visits {
     if not visit.is_booked {
       not visit.members.is_empty() and visit.leeway.latest == visit.day
     }
+  } by {
+    cannot_wait(at, visits, windows, booked, unavailable, added_days)
   }
 
-  overlaps = visits.map(visit => leeway_module.overlap(visit.members, windows))
+  overlaps = overlaps_of(visits, windows)
+  proof rounds_fit_overlaps(rounds, overlaps, visits, windows, unavailable)
   planned = Plan { visits, unserved: needs.unserved, closed_days, taken_days, overlaps, rounds }
+  prove every visit in planned.visits {
+    every day: Int {
+      planned.can_move(visit, day) == could_be_on(day, visit, planned.visits, windows, unavailable)
+    }
+  } by {
+    prove planned.can_move(visit, day) == fits_leeway(day, visit, planned.taken_days)
+  }
+
+  prove every at, visit in planned.visits {
+    every day: Int {
+      if planned.can_move(visit, day) {
+        could_all_be_on(
+          planned.visits.map(own => own.day).with_item_at(at, day),
+          planned.visits,
+          windows,
+          unavailable,
+        )
+      }
+    }
+  } by {
+    one_move_is_a_joint_move(at, day, planned.visits, windows, booked, unavailable)
+  }
+
+  prove every days: List<Int> {
+    planned.can_move_all(days) == could_all_be_on(days, planned.visits, windows, unavailable)
+  } by {
+    checks_are_right(
+      days, planned.visits, windows, booked, unavailable, planned.closed_days, planned.overlaps,
+      planned.rounds,
+    )
+  }
+
   prove every days: List<Int> {
     if planned.can_move_all(days) {
       is_harmless_move(days, planned.visits, windows, booked, unavailable)
@@ -254,6 +353,8 @@ pub fn Plan.can_move(self, visit: Visit, day: Int) -> Bool {
 // Whether every visit could be on the day at its own position in `days`, and serve the same items.
 // One may take a day that another is leaving, so these moves are safe only when all are made.
 pub fn Plan.can_move_all(self, days: [Int]) -> Bool {
+  claim result == passes_checks(days, @visits, @closed_days, @overlaps, @rounds)
+
   if days.size != @visits.size { return false }
   for at, day in days {
     if day == @visits[at].day { continue }
@@ -261,9 +362,40 @@ pub fn Plan.can_move_all(self, days: [Int]) -> Bool {
     if not (@overlaps[at].first <= day <= @overlaps[at].last) { return false }
   }
 
-  not day_list.has_repeat(days) and @rounds.all((_, round) => {
-    intervals.is_kept(round.window, round.days.map(day => days[@position_of(day)]))
-  })
+  for item, round in @rounds {
+    invariant every done, other in @rounds {
+      _rest.has(done) or keeps_interval(days_after_move(done, days, @visits), other.window)
+    }
+
+    if not @keeps_round(item, round, days) { return false }
+  }
+
+  not day_list.has_repeat(days)
+}
+
+// Whether the item's interval is kept once its visits are on `days`.
+fn Plan.keeps_round(self, item: Size, round: Round, days: [Int]) -> Bool {
+  proved require is_round_of(item, round, @visits, @overlaps), days.size == @visits.size
+  proved require every at, day in days { could_take(day, @visits[at], @overlaps[at], @closed_days) }
+  claim result == keeps_interval(days_after_move(item, days, @visits), round.window)
+
+  var moved = List<Int>()
+  for done, day in round.days {
+    invariant moved.size == done
+    invariant every step, new_day in moved {
+      any at, visit in @visits { visit.day == round.days[step] and days[at] == new_day }
+    }
+
+    prove any visit in @visits { visit.day == day }
+    moved.push(days[@position_of(day)])
+  }
+
+  proof same_days_after_move(moved, item, round, days, @visits)
+  prove every at, visit in @visits {
+    not visit.members.has(item) or is_inside(days[at], round.window)
+  }
+
+  intervals.is_kept(round.window, moved)
 }
 
 // This trusts the visit's leeway, so it's only right for one of the plan's own.
@@ -280,7 +412,18 @@ fn Plan.has_visit(self, visit: Visit) -> Bool {
 }
 
 // Where the visit on `day` is in the plan, if there is one.
-fn Plan.position_of(self, day: Int) -> Size { @visits.partition_point(visit => visit.day < day) }
+fn Plan.position_of(self, day: Int) -> Size {
+  claim every at, visit in @visits { visit.day != day or result == at }
+
+  @visits.partition_point(visit => visit.day < day)
+}
+
+fn overlaps_of(visits: [Visit], windows: [Window]) -> List<Span> {
+  proved require every visit in visits { suits_members(visit, windows) }
+  claim are_overlaps(result, visits, windows)
+
+  visits.map(visit => leeway_module.overlap(visit.members, windows))
+}
 
 // Makes the booked and the added visits, and puts them in order of their days.
 fn all_visits(
@@ -296,7 +439,16 @@ fn all_visits(
   proved require have_same_days(needs.booked, windows), have_same_days(needs.added, windows)
   proved require has_enough_days(booked_days, needs.booked),
     has_enough_days(added_days, needs.added)
+  proved require fit_windows(rounds, windows)
+  proved require every _, round in rounds {
+    every day in round.days { booked_days.has(day) or added_days.has(day) }
+  }
+
   claim has_one_visit_a_day(result)
+  claim every item, round in rounds { round.days == days_of(item, result) } by {
+    round_has_its_days(round.days, item, result)
+  }
+
   claim every visit in result {
     visit.is_booked == booked_days.has(visit.day) and visit.is_booked != added_days.has(visit.day)
   }
@@ -312,14 +464,16 @@ fn all_visits(
   claim result.count(visit => not visit.is_booked) == added_days.size
   claim every date: Int { added_by(result, date) == made_by(added_days, date) }
   claim every visit in result { suits_members(visit, windows) }
-  claim every visit in result { has_its_share(visit, needs, booked_days, added_days) }
+  claim every visit in result { has_its_share(visit, needs, rounds, booked_days, added_days) }
   claim every visit in result { has_exact_leeway(visit, windows, rounds, taken_days) }
   claim every item in 0..windows.size {
-    visits_received(result, item) == needs.booked[item].needs + needs.added[item].needs
+    rounds.has(item)
+      or visits_received(result, item) == needs.booked[item].needs + needs.added[item].needs
   }
 
   var visits = visits_on(booked_days, windows, needs.booked, rounds, taken_days, is_booked: true)
   visits.append(visits_on(added_days, windows, needs.added, rounds, taken_days, is_booked: false))
+  prove visits.count(visit => not visit.is_booked) == added_days.size
   visits.sort_by_int(visit => visit.day)
   visits
 }
@@ -334,8 +488,11 @@ fn visits_on(
   is_booked: Bool,
 ) -> List<Visit> {
   proved require is_ascending(days), is_ascending(taken_days)
-  proved require have_same_days(shares, windows), has_enough_days(days, shares)
+  proved require have_same_days(shares, windows),
+    has_enough_days(days, shares),
+    fit_windows(rounds, windows)
   claim result.size == days.size
+  claim result.count(visit => not visit.is_booked) == if is_booked { 0 } else { days.size }
   claim every at, visit in result {
     visit.day == days[at] and visit.is_booked == is_booked and suits_members(visit, windows)
   }
@@ -345,8 +502,10 @@ fn visits_on(
   }
 
   claim every visit in result { has_exact_leeway(visit, windows, rounds, taken_days) }
-  claim every visit in result { has_exact_members(visit, shares, days) }
-  claim every item, share in shares { visits_received(result, item) == share.needs }
+  claim every visit in result { has_exact_members(visit, shares, rounds, days) }
+  claim every item, share in shares {
+    rounds.has(item) or visits_received(result, item) == share.needs
+  }
 
   var visits = List<Visit>()
   groups = grouping.members_by_day(shares, rounds, days)

@@ -179,7 +179,7 @@ fn keep_intervals(
   }
 
   while dues.peek() is some(soonest) and soonest.day <= date {
-    decreases dues.items().sum(due => days_left(due))
+    decreases dues.items().sum(days_left)
     invariant is_ascending(chosen) and are_disjoint(chosen, blocked)
     invariant is_heap(dues.items(), is_sooner) and can_keep_all(dues.items(), booked, blocked)
     invariant every day in old chosen { chosen.has(day) }
@@ -206,6 +206,12 @@ fn keep_intervals(
     prove every other in dues_before { other == due or rest.has(other) }
     day = visit_in_time(edit chosen, due, booked, blocked)
     if due.after(day) is some(next) { dues.push(next, is_sooner) }
+    proof permutation_sum(rest + [due], dues_before, days_left)
+    prove dues.items().sum(days_left) < dues_before.sum(days_left) by {
+      if due.after(day) is some(next) { permutation_sum(dues.items(), rest + [next], days_left) }
+    }
+
+    prove dues.items().sum(days_left) >= 0
     prove every other in rest { dues.items().has(other) }
     prove every other in dues.items() { rest.has(other) or due.after(day) == other }
     prove if due.after(day) is some(next) { dues.items().has(next) }

@@ -37,14 +37,48 @@ pub spec fn is_next_due(next: Due?, window: Window, day: Int) -> Bool {
     and due.last == window.last
 }
 
+pub spec fn is_first_due(due: Due?, window: Window) -> Bool {
+  is_next_due(due, window, window.first - 1)
+}
+
 // The window's Nth day, or none if it has no interval or is shorter than that.
 pub fn first_due(window: Window) -> Due? {
   proved require window.interval is not some(days) or days >= 1
-  claim is_next_due(result, window, window.first - 1)
+  claim is_first_due(result, window)
 
   interval = try window.interval
   day = try window.first.checked_add(interval - 1)
   if day <= window.last { Due { day, interval, last: window.last } } else { none }
+}
+
+// When each of the items is first due, leaving out those that never are.
+pub fn first_dues(items: [Size], windows: [Window]) -> List<Due> {
+  proved require every item in items {
+    item < windows.size and windows[item].interval is some(days) and days >= 1
+  }
+
+  claim every due in result {
+    any item in items { is_first_due(due, windows[item]) }
+  }
+
+  claim every item in items {
+    is_first_due(none, windows[item]) or any due in result { is_first_due(due, windows[item]) }
+  }
+
+  var dues = List<Due>()
+  for at, item in items {
+    invariant every due in dues {
+      any done in items { is_first_due(due, windows[done]) }
+    }
+
+    invariant every done in items[..at] {
+      is_first_due(none, windows[done]) or any due in dues { is_first_due(due, windows[done]) }
+    }
+
+    if first_due(windows[item]) is some(due) { dues.push(due) }
+  }
+
+  dues
 }
 
 // When the item is next due after a visit on `visit_day`, or none if its window has ended by then.

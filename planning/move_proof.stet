@@ -1,5 +1,255 @@
-// Why the moves that `can_move_all` allows are harmless.
+// Why `can_move` and `can_move_all` allow just the moves that they should, and why those are
+// harmless.
 part of visits
+
+// What the lemmas below need to know of a plan's visits.
+spec fn is_good_plan(
+  visits: [Visit],
+  windows: [Window],
+  booked: [Int],
+  unavailable: [Int],
+) -> Bool {
+  has_one_visit_a_day(visits)
+    and keeps_bookings(visits, booked)
+    and (every visit in visits {
+      suits_members(visit, windows) and not unavailable.has(visit.day)
+    })
+    and every item, window in windows {
+      if can_be_served(window, unavailable) {
+        visits_received(visits, item) >= window.needs
+          and keeps_interval(days_of(item, visits), window)
+      } else {
+        visits_received(visits, item) == 0
+      }
+    }
+}
+
+spec fn fits_leeway(day: Int, visit: Visit, taken_days: [Int]) -> Bool {
+  day == visit.day
+    or (visit.leeway.earliest <= day <= visit.leeway.latest and not taken_days.has(day))
+}
+
+spec fn has_right_leeway(
+  visit: Visit,
+  visits: [Visit],
+  windows: [Window],
+  unavailable: [Int],
+  taken_days: [Int],
+) -> Bool {
+  visit.leeway.earliest <= visit.day <= visit.leeway.latest
+    and could_be_on(visit.leeway.earliest, visit, visits, windows, unavailable)
+    and could_be_on(visit.leeway.latest, visit, visits, windows, unavailable)
+    and every day: Int {
+      fits_leeway(day, visit, taken_days) == could_be_on(day, visit, visits, windows, unavailable)
+    }
+}
+
+proof fn leeway_is_right(
+  visit: Visit,
+  visits: [Visit],
+  windows: [Window],
+  booked: [Int],
+  unavailable: [Int],
+  rounds: Rounds,
+  taken_days: [Int],
+) {
+  require is_good_plan(visits, windows, booked, unavailable),
+    are_rounds(rounds, visits, windows, unavailable)
+  require visits.has(visit), has_exact_leeway(visit, windows, rounds, taken_days)
+  require every day: Int {
+    taken_days.has(day) == (unavailable.has(day) or any other in visits { other.day == day })
+  }
+
+  claim has_right_leeway(visit, visits, windows, unavailable, taken_days)
+
+  prove every item in visit.members {
+    item < windows.size and can_be_served(windows[item], unavailable)
+  } by {
+    prove days_of(item, visits).has(visit.day)
+  }
+
+  prove every day: Int {
+    fits_leeway(day, visit, taken_days) == could_be_on(day, visit, visits, windows, unavailable)
+  } by {
+    prove every item in visit.members {
+      (is_inside(day, windows[item])
+          and (rounds.get(item) is not some(round) or intervals.could_move(round, visit.day, day)))
+        == (is_inside(day, windows[item])
+          and keeps_interval(
+            days_of(item, visits).filter(own => own != visit.day) + [day],
+            windows[item],
+          ))
+    }
+  }
+
+  prove fits_leeway(visit.leeway.earliest, visit, taken_days)
+    and fits_leeway(visit.leeway.latest, visit, taken_days)
+}
+
+proof fn one_move_is_a_joint_move(
+  at: Int,
+  day: Int,
+  visits: [Visit],
+  windows: [Window],
+  booked: [Int],
+  unavailable: [Int],
+) {
+  require is_good_plan(visits, windows, booked, unavailable), 0 <= at < visits.size
+  require could_be_on(day, visits[at], visits, windows, unavailable)
+
+  spec days = visits.map(own => own.day).with_item_at(at, day)
+  claim could_all_be_on(days, visits, windows, unavailable)
+
+  prove are_distinct(days)
+  prove every item, window in windows {
+    if can_be_served(window, unavailable) {
+      keeps_interval(days_after_move(item, days, visits), window)
+    }
+  } by {
+    if day != visits[at].day and visits[at].members.has(item) {
+      prove days_after_move(item, days, visits).has(days[at])
+      prove every own in days_of(item, visits) {
+        own == visits[at].day or days_after_move(item, days, visits).has(own)
+      }
+
+      runs.more_days_keep_it(
+        days_of(item, visits).filter(own => own != visits[at].day) + [day],
+        days_after_move(item, days, visits),
+        window,
+      )
+    } else {
+      runs.more_days_keep_it(days_of(item, visits), days_after_move(item, days, visits), window)
+    }
+  }
+}
+
+spec fn are_overlaps(overlaps: [Span], visits: [Visit], windows: [Window]) -> Bool {
+  overlaps.size == visits.size and every at, visit in visits {
+    every day: Int {
+      (overlaps[at].first <= day <= overlaps[at].last)
+        == leeway_module.suits_all(day, visit.members, windows)
+    }
+  }
+}
+
+// The round has the days of the item's visits, and their overlaps keep them inside its window.
+spec fn is_round_of(item: Size, round: Round, visits: [Visit], overlaps: [Span]) -> Bool {
+  intervals.is_sound(round)
+    and round.days == days_of(item, visits)
+    and overlaps.size == visits.size
+    and every at, visit in visits {
+      if visit.members.has(item) {
+        round.window.first <= overlaps[at].first and overlaps[at].last <= round.window.last
+      }
+    }
+}
+
+proof fn rounds_fit_overlaps(
+  rounds: Rounds,
+  overlaps: [Span],
+  visits: [Visit],
+  windows: [Window],
+  unavailable: [Int],
+) {
+  require are_rounds(rounds, visits, windows, unavailable), are_overlaps(overlaps, visits, windows)
+  require every visit in visits { suits_members(visit, windows) }
+  claim every item, round in rounds { is_round_of(item, round, visits, overlaps) }
+
+  prove every at, visit in visits {
+    leeway_module.suits_all(overlaps[at].first, visit.members, windows)
+      and leeway_module.suits_all(overlaps[at].last, visit.members, windows)
+  } by {
+    prove leeway_module.suits_all(visit.day, visit.members, windows)
+  }
+}
+
+spec fn could_take(day: Int, visit: Visit, overlap: Span, closed_days: [Int]) -> Bool {
+  day == visit.day
+    or (not visit.is_booked and not closed_days.has(day) and overlap.first <= day <= overlap.last)
+}
+
+proof fn same_days_after_move(
+  moved: [Int],
+  item: Size,
+  round: Round,
+  days: [Int],
+  visits: [Visit],
+) {
+  require has_one_visit_a_day(visits), round.days == days_of(item, visits)
+  require days.size == visits.size, moved.size == round.days.size
+  require every step, day in moved {
+    any at, visit in visits { visit.day == round.days[step] and days[at] == day }
+  }
+
+  spec after = days_after_move(item, days, visits)
+  claim every day in moved {
+    any at, visit in visits { visit.members.has(item) and days[at] == day }
+  }
+
+  claim keeps_interval(moved, round.window) == keeps_interval(after, round.window)
+
+  prove every at, visit in visits {
+    if visit.members.has(item) { moved.has(days[at]) }
+  } by {
+    prove every step, day in round.days { day != visit.day or moved[step] == days[at] }
+  }
+
+  prove every step, day in moved {
+    any at, visit in visits { visit.members.has(item) and days[at] == day }
+  } by {
+    prove any visit in visits { visit.day == round.days[step] and visit.members.has(item) }
+  }
+
+  runs.more_days_keep_it(moved, after, round.window)
+  runs.more_days_keep_it(after, moved, round.window)
+}
+
+// What `can_move_all` works out from a plan's private fields.
+spec fn passes_checks(
+  days: [Int],
+  visits: [Visit],
+  closed_days: [Int],
+  overlaps: [Span],
+  rounds: Rounds,
+) -> Bool {
+  days.size == visits.size
+    and overlaps.size == visits.size
+    and are_distinct(days)
+    and (every at, day in days { could_take(day, visits[at], overlaps[at], closed_days) })
+    and every item, round in rounds {
+      keeps_interval(days_after_move(item, days, visits), round.window)
+    }
+}
+
+proof fn checks_are_right(
+  days: List<Int>,
+  visits: [Visit],
+  windows: [Window],
+  booked: [Int],
+  unavailable: [Int],
+  closed_days: [Int],
+  overlaps: [Span],
+  rounds: Rounds,
+) {
+  require is_good_plan(visits, windows, booked, unavailable),
+    are_same_days(closed_days, unavailable)
+  require are_rounds(rounds, visits, windows, unavailable), are_overlaps(overlaps, visits, windows)
+  claim passes_checks(days, visits, closed_days, overlaps, rounds)
+    == could_all_be_on(days, visits, windows, unavailable)
+
+  prove keeps_intervals(days, visits, windows, unavailable) == every item, round in rounds {
+    keeps_interval(days_after_move(item, days, visits), round.window)
+  }
+
+  if days.size == visits.size {
+    prove every at, visit in visits {
+      could_take(days[at], visit, overlaps[at], closed_days)
+        == ((days[at] == visit.day or not visit.is_booked)
+          and not unavailable.has(days[at])
+          and leeway_module.suits_all(days[at], visit.members, windows))
+    }
+  }
+}
 
 proof fn distinct_moves_are_harmless(
   days: [Int],
@@ -8,15 +258,7 @@ proof fn distinct_moves_are_harmless(
   booked: [Int],
   unavailable: [Int],
 ) {
-  require days.size == visits.size, are_distinct(days), keeps_bookings(visits, booked)
-  require every visit in visits {
-    suits_members(visit, windows) and not unavailable.has(visit.day)
-  }
-
-  require every item, window in windows {
-    visits_received(visits, item) == visits_due(window, unavailable)
-  }
-
+  require is_good_plan(visits, windows, booked, unavailable)
   require could_all_be_on(days, visits, windows, unavailable)
   claim is_harmless_move(days, visits, windows, booked, unavailable)
 

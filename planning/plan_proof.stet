@@ -31,6 +31,84 @@ proof fn visit_days_add_up(booked_days: [Int], booked: [Int], extra: [Int], firs
   }
 }
 
+proof fn unserved_are_named(
+  unserved: [Unserved],
+  windows: [Window],
+  closed_days: [Int],
+  unavailable: [Int],
+) {
+  require is_ascending(closed_days), are_same_days(closed_days, unavailable)
+  require needs_module.lists_unserved(unserved, windows, closed_days, windows.size)
+  claim names_unserved(unserved, windows, unavailable)
+  claim every entry in unserved {
+    every days: List<Int> {
+      entry.item < windows.size and not would_serve(days, windows[entry.item], unavailable)
+    }
+  } by {
+    closed_days_agree(windows[entry.item], closed_days, unavailable)
+    if would_serve(days, windows[entry.item], unavailable) {
+      only_servable_items_are_served(days, windows[entry.item], unavailable)
+    }
+  }
+
+  prove every window in windows {
+    needs_module.is_servable(window, closed_days) == can_be_served(window, unavailable)
+  } by {
+    closed_days_agree(window, closed_days, unavailable)
+  }
+
+  prove every entry in unserved { describes(entry, windows[entry.item], unavailable) } by {
+    closed_days_agree(windows[entry.item], closed_days, unavailable)
+  }
+}
+
+// Whether each share is of the visits that its item is due, and that the bookings don't give it.
+spec fn asks_for_the_rest(
+  shares: [Share],
+  windows: [Window],
+  booked_days: [Int],
+  unavailable: [Int],
+) -> Bool {
+  have_same_days(shares, windows) and every item, window in windows {
+    shares[item].needs
+      == max(visits_due(window, unavailable) - within(booked_days, window.first, window.last), 0)
+  }
+}
+
+// What `fewest_days` is asked for is just what the caller asked for.
+proof fn same_problem(
+  extra: [Int],
+  windows: [Window],
+  booked: [Int],
+  unavailable: [Int],
+  shares: [Share],
+  dues: [Due],
+  booked_days: [Int],
+  blocked_days: [Int],
+) {
+  require is_ascending(booked_days), are_same_days(booked_days, booked)
+  require every day in extra {
+    blocked_days.has(day) == (booked.has(day) or unavailable.has(day))
+  }
+
+  require asks_for_the_rest(shares, windows, booked_days, unavailable),
+    are_first_dues(dues, windows, unavailable)
+  claim would_do(extra, windows, booked, unavailable)
+    == (choosing.serves_all(extra, shares, blocked_days)
+      and choosing.keeps_all(extra, dues, booked_days))
+
+  dues_stand_for_intervals(extra, dues, windows, booked, unavailable, booked_days)
+  if is_ascending(extra) and counting.are_disjoint(extra, blocked_days) {
+    prove every item, window in windows {
+      (range_list(window.first, window.last + 1).count(day => booked.has(day) or extra.has(day))
+          >= visits_due(window, unavailable))
+        == (within(extra, shares[item].first, shares[item].last) >= shares[item].needs)
+    } by {
+      visit_days_add_up(booked_days, booked, extra, window.first, window.last)
+    }
+  }
+}
+
 spec fn has_exact_leeway(
   visit: Visit,
   windows: [Window],
@@ -55,18 +133,25 @@ spec fn has_enough_days(days: [Int], windows: [Share]) -> Bool {
   every window in windows { window.needs <= within(days, window.first, window.last) }
 }
 
-// The visit is on one of the days, and serves just the windows that have it among their latest.
-spec fn has_exact_members(visit: Visit, windows: [Share], days: [Int]) -> Bool {
+// The visit is on one of the days, and serves just the windows that have it in their round, or else
+// among their latest.
+spec fn has_exact_members(visit: Visit, windows: [Share], rounds: Rounds, days: [Int]) -> Bool {
   days.has(visit.day) and every item, window in windows {
-    visit.members.has(item) == grouping.is_among_latest(visit.day, window, days)
+    visit.members.has(item) == grouping.is_member(item, visit.day, window, rounds, days)
   }
 }
 
-spec fn has_its_share(visit: Visit, needs: Needs, booked_days: [Int], added_days: [Int]) -> Bool {
+spec fn has_its_share(
+  visit: Visit,
+  needs: Needs,
+  rounds: Rounds,
+  booked_days: [Int],
+  added_days: [Int],
+) -> Bool {
   if visit.is_booked {
-    has_exact_members(visit, needs.booked, booked_days)
+    has_exact_members(visit, needs.booked, rounds, booked_days)
   } else {
-    has_exact_members(visit, needs.added, added_days)
+    has_exact_members(visit, needs.added, rounds, added_days)
   }
 }
 
@@ -75,19 +160,20 @@ spec fn has_its_share(visit: Visit, needs: Needs, booked_days: [Int], added_days
 proof fn booked_then_latest(
   visits: [Visit],
   needs: Needs,
+  rounds: Rounds,
   booked_days: [Int],
   added_days: [Int],
   windows: [Window],
   item: Int,
 ) {
-  require 0 <= item < windows.size
+  require 0 <= item < windows.size, not rounds.has(item)
   require have_same_days(needs.booked, windows), have_same_days(needs.added, windows)
 
   spec booked = needs.booked[item]
 
   require needs.added[item].needs == 0
     or booked.needs == within(booked_days, booked.first, booked.last)
-  require every visit in visits { has_its_share(visit, needs, booked_days, added_days) }
+  require every visit in visits { has_its_share(visit, needs, rounds, booked_days, added_days) }
 
   claim takes_preferred_visits(visits, item, windows[item])
 }
