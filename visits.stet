@@ -205,7 +205,6 @@ pub fn plan(windows: [Window], booked: [Int] = [], unavailable: [Int] = []) -> P
     fail BookedOnUnavailableDay { day: clash }
   }
 
-  prove are_same_days(booked_days, booked) and are_same_days(closed_days, unavailable)
   prove every window in windows {
     needs_module.is_servable(window, closed_days) == can_be_served(window, unavailable)
   } by {
@@ -224,7 +223,6 @@ pub fn plan(windows: [Window], booked: [Int] = [], unavailable: [Int] = []) -> P
 
   prove are_kept_items(needs.with_intervals, windows, unavailable)
   first_dues = intervals.first_dues(needs.with_intervals, windows)
-  proof all_dues_are_listed(first_dues, needs.with_intervals, windows, unavailable)
   proof dues_can_be_kept(first_dues, windows, unavailable, booked_days, blocked_days)
   added_days = choosing.fewest_days(needs.added, first_dues, booked_days, blocked_days)
   prove asks_for_the_rest(needs.added, windows, booked_days, unavailable)
@@ -245,7 +243,6 @@ pub fn plan(windows: [Window], booked: [Int] = [], unavailable: [Int] = []) -> P
   proof same_problem(
     added_days, windows, booked, unavailable, needs.added, first_dues, booked_days, blocked_days,
   )
-  prove would_do(added_days, windows, booked, unavailable)
 
   taken_days = day_list.union(blocked_days, added_days)
   prove every day: Int {
@@ -363,10 +360,6 @@ pub fn Plan.can_move_all(self, days: [Int]) -> Bool {
   }
 
   for item, round in @rounds {
-    invariant every done, other in @rounds {
-      _rest.has(done) or keeps_interval(days_after_move(done, days, @visits), other.window)
-    }
-
     if not @keeps_round(item, round, days) { return false }
   }
 
@@ -380,21 +373,8 @@ fn Plan.keeps_round(self, item: Size, round: Round, days: [Int]) -> Bool {
   claim result == keeps_interval(days_after_move(item, days, @visits), round.window)
 
   var moved = List<Int>()
-  for done, day in round.days {
-    invariant moved.size == done
-    invariant every step, new_day in moved {
-      any at, visit in @visits { visit.day == round.days[step] and days[at] == new_day }
-    }
-
-    prove any visit in @visits { visit.day == day }
-    moved.push(days[@position_of(day)])
-  }
-
+  for day in round.days { moved.push(days[@position_of(day)]) }
   proof same_days_after_move(moved, item, round, days, @visits)
-  prove every at, visit in @visits {
-    not visit.members.has(item) or is_inside(days[at], round.window)
-  }
-
   intervals.is_kept(round.window, moved)
 }
 
@@ -473,7 +453,6 @@ fn all_visits(
 
   var visits = visits_on(booked_days, windows, needs.booked, rounds, taken_days, is_booked: true)
   visits.append(visits_on(added_days, windows, needs.added, rounds, taken_days, is_booked: false))
-  prove visits.count(visit => not visit.is_booked) == added_days.size
   visits.sort_by_int(visit => visit.day)
   visits
 }

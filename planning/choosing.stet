@@ -91,6 +91,8 @@ pub fn fewest_days(
   for at, window in by_deadline {
     invariant serves_all(chosen, by_deadline[..at], blocked)
     invariant is_heap(dues.items(), is_sooner) and can_keep_all(dues.items(), booked, blocked)
+
+    // A run leaves the heap only once it has a visit, which is why every interval is kept.
     invariant is_left_to_do(dues.items(), first_dues, chosen, booked)
 
     // This is why the chosen days are both the fewest and the latest.
@@ -102,20 +104,11 @@ pub fn fewest_days(
 
     // Going by deadline is what keeps every chosen day from being after any that's still to come.
     invariant every day in chosen { at > 0 and day <= by_deadline[at - 1].last }
-    invariant every due in dues.items() { at == 0 or by_deadline[at - 1].last < due.day }
 
     spec before = chosen
     spec dues_before = dues.items()
     keep_intervals(edit chosen, edit dues, window.last, booked, blocked)
     spec between = chosen
-    prove every rival: List<Int> {
-      if serves_all(rival, windows, blocked) and keeps_all(rival, first_dues, booked) {
-        is_never_ahead(chosen, rival)
-      }
-    } by {
-      prove keeps_all(rival, dues_before, booked)
-    }
-
     top_up(edit chosen, window, blocked)
     proof still_left_to_do(dues.items(), dues_before, first_dues, before, between, chosen, booked)
     prove every other in by_deadline[..at] {
@@ -129,13 +122,6 @@ pub fn fewest_days(
   spec dues_before = dues.items()
   keep_intervals(edit chosen, edit dues, Int.max_value(), booked, blocked)
   proof still_left_to_do(dues.items(), dues_before, first_dues, before, chosen, chosen, booked)
-  prove every rival: List<Int> {
-    if serves_all(rival, windows, blocked) and keeps_all(rival, first_dues, booked) {
-      is_never_ahead(chosen, rival)
-    }
-  } by {
-    prove keeps_all(rival, dues_before, booked)
-  }
 
   prove every window in windows {
     within(before, window.first, window.last) <= within(chosen, window.first, window.last)
@@ -255,14 +241,7 @@ fn visit_in_time(edit chosen: List<Int>, due: Due, booked: [Int], blocked: [Int]
   if day_list.latest_by(booked, due.day) is some(day) and run.first <= day { return day }
 
   proof open_run_has_a_free_day(blocked, run.first, run.last)
-  prove every rival: List<Int> {
-    if serves_all(rival, [], blocked) and meets_run(rival, due.day, due.interval) {
-      serves_all(rival, [run], blocked)
-    }
-  }
-
   top_up(edit chosen, run, blocked)
-  prove within(chosen, run.first, run.last) >= 1
   chosen[chosen.size - 1]
 }
 

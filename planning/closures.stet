@@ -53,7 +53,6 @@ pub fn starts_by_length(closed: [Int]) -> List<List<Int>> {
 
   var starts = List<List<Int>>(), start = 0
   for at, day in closed {
-    invariant if at == 0 { start == 0 } else { 0 <= start < at }
     invariant at - start <= starts.size
     invariant if at > 0 {
       closed[at - 1] == closed[start] + (at - 1 - start)
@@ -78,19 +77,6 @@ pub fn starts_by_length(closed: [Int]) -> List<List<Int>> {
     }
 
     if at > 0 and closed[at - 1] + 1 != day { start = at }
-    prove day == closed[start] + (at - start) and starts_closure(closed[start], at - start, closed)
-    prove every first: Int {
-      every extra: Int {
-        if extra >= 0 and starts_closure(first, extra, closed) and first + extra <= day {
-          (at > 0 and first + extra <= closed[at - 1])
-            or (first == closed[start] and extra == at - start)
-        }
-      }
-    } by {
-      prove closed.has(first + extra)
-      if first + extra == day { one_start(first, extra, closed[start], at - start, closed) }
-    }
-
     if at - start == starts.size { starts.push([]) }
     starts[at - start].push(closed[start])
   }
@@ -138,12 +124,6 @@ fn lasting_from(first: Int, window: Window, length: Int, closed: [Int]) -> Closu
   if i128(last) - first + 1 >= length { Closure { first, last } } else { none }
 }
 
-proof fn one_start(first: Int, extra: Int, other: Int, other_extra: Int, closed: [Int]) {
-  require extra >= 0, other_extra >= 0, first + extra == other + other_extra
-  require starts_closure(first, extra, closed), starts_closure(other, other_extra, closed)
-  claim first == other
-}
-
 // Going back from a closed run leads to the start of its closure, unless it reaches `floor` first.
 proof fn run_has_a_start(end: Int, length: Int, floor: Int, closed: [Int], starts: [List<Int>]) {
   require length >= 1,
@@ -156,9 +136,5 @@ proof fn run_has_a_start(end: Int, length: Int, floor: Int, closed: [Int], start
   claim length <= starts.size
     and any first in starts[length - 1] { floor < first <= end - length + 1 }
 
-  if closed.has(end - length) {
-    run_has_a_start(end - 1, length, floor, closed, starts)
-  } else {
-    prove starts_closure(end - length + 1, length - 1, closed)
-  }
+  if closed.has(end - length) { run_has_a_start(end - 1, length, floor, closed, starts) }
 }

@@ -62,11 +62,6 @@ pub fn members_by_day(windows: [Share], rounds: Rounds, days: [Int]) -> List<Lis
       }
     }
 
-    invariant members.size == days.size
-    invariant every done in 0..item {
-      rounds.has(done) or members.count(group => group.has(done)) == windows[done].needs
-    }
-
     if rounds.get(item) is some(round) {
       join_on(edit members, item, round.days, days)
       continue
@@ -111,11 +106,7 @@ fn join_on(edit groups: [List<Size>], item: Size, own: [Int], days: [Int]) {
     groups.count(group => group.has(other)) == (old groups).count(group => group.has(other))
   }
 
-  for done, day in own {
-    invariant every at, before in old groups {
-      groups[at] == if own[..done].has(days[at]) { before + [item] } else { before }
-    }
-
+  for day in own {
     at = day_list.count_before(days, day)
     if days.get(at) == day { groups[at].push(item) }
   }

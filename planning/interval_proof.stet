@@ -20,10 +20,6 @@ proof fn closed_days_agree(window: Window, closed_days: [Int], unavailable: [Int
       if closures.is_earliest(entry.closure, window, interval, closed_days) {
         closures.is_earliest(entry.closure, window, interval, unavailable)
       }
-    } by {
-      if entry.closure is some(closure) {
-        closed_runs_agree(closed_days, unavailable, window.first, closure.first - 1, interval)
-      }
     }
   }
 }
@@ -32,24 +28,6 @@ proof fn closed_runs_agree(days: [Int], others: [Int], first: Int, last: Int, le
   require are_same_days(days, others)
   claim runs.has_closed_run(days, first, last, length)
     == runs.has_closed_run(others, first, last, length)
-
-  prove every end in first + length - 1..=last {
-    runs.is_closed_run(days, end, length) == runs.is_closed_run(others, end, length)
-  }
-}
-
-// Visits on every available day would do at least as well as any others.
-proof fn only_servable_items_are_served(days: [Int], window: Window, unavailable: [Int]) {
-  require would_serve(days, window, unavailable)
-  claim can_be_served(window, unavailable)
-
-  if window.interval is some(interval) {
-    prove every end in window.first + interval - 1..=window.last {
-      not runs.is_closed_run(unavailable, end, interval)
-    } by {
-      prove runs.meets_run(days, end, interval)
-    }
-  }
 }
 
 spec fn are_first_dues(dues: [Due], windows: [Window], unavailable: [Int]) -> Bool {
@@ -74,25 +52,6 @@ spec fn are_kept_items(items: [Size], windows: [Window], unavailable: [Int]) -> 
     }
 }
 
-proof fn all_dues_are_listed(dues: [Due], items: [Size], windows: [Window], unavailable: [Int]) {
-  require are_kept_items(items, windows, unavailable)
-  require every due in dues {
-    any item in items { is_first_due(due, windows[item]) }
-  }
-
-  require every item in items {
-    is_first_due(none, windows[item]) or any due in dues { is_first_due(due, windows[item]) }
-  }
-
-  claim are_first_dues(dues, windows, unavailable)
-
-  prove every item, window in windows {
-    if can_be_served(window, unavailable) and not is_first_due(none, window) {
-      items.has(item) and any due in dues { is_first_due(due, window) }
-    }
-  }
-}
-
 proof fn kept_items_are_served(
   items: [Size],
   windows: [Window],
@@ -106,8 +65,6 @@ proof fn kept_items_are_served(
   require is_ascending(booked_days), are_same_days(booked_days, booked)
   claim every item in items { joining.is_served(windows[item], booked_days, added_days) } by {
     visit_days_add_up(booked_days, booked, added_days, windows[item].first, windows[item].last)
-    prove every day in booked + added_days { booked_days.has(day) or added_days.has(day) }
-    runs.more_days_keep_it(booked + added_days, booked_days + added_days, windows[item])
   }
 }
 
@@ -153,20 +110,6 @@ proof fn dues_stand_for_intervals(
         == (runs.meets_run(booked_days, end, length) or runs.meets_run(extra, end, length))
     }
   }
-
-  if choosing.keeps_all(extra, dues, booked_days) {
-    prove every window in windows {
-      if can_be_served(window, unavailable) { keeps_interval(booked + extra, window) }
-    } by {
-      if window.interval is some(interval) {
-        prove every end in window.first + interval - 1..=window.last {
-          runs.meets_run(booked + extra, end, interval)
-        } by {
-          prove choosing.asks_for(dues, end, interval)
-        }
-      }
-    }
-  }
 }
 
 spec fn fit_windows(rounds: Rounds, windows: [Window]) -> Bool {
@@ -194,7 +137,6 @@ proof fn round_has_its_days(days: [Int], item: Size, visits: [Visit]) {
   claim days == days_of(item, visits)
 
   prove is_ascending(days_of(item, visits))
-  prove are_same_days(days, days_of(item, visits))
 
   same_members_sorted(days, days_of(item, visits), (day, other) => day < other)
 }
@@ -262,13 +204,8 @@ proof fn rounds_join_when_due(
     prove rounds.get(item) is some(round)
       and round.window == window
       and round.days == days_of(item, visits)
-    prove joining.are_right_days(days_of(item, visits), window, booked_days, added_days)
     round_joins_when_due(item, window, visits, booked_days, added_days)
   }
-
-  prove every day in booked_days { visits.map(visit => visit.day).has(day) }
-  prove every day in added_days { visits.map(visit => visit.day).has(day) }
-  prove are_same_days(visits.map(visit => visit.day), booked_days + added_days)
 }
 
 proof fn plan_is_good(
@@ -300,10 +237,5 @@ proof fn plan_is_good(
       visits_received(visits, item) >= window.needs
         and keeps_interval(days_of(item, visits), window)
     }
-  } by {
-    prove rounds.get(item) is some(round)
-      and round.window == window
-      and round.days == days_of(item, visits)
-      and intervals.is_sound(round)
   }
 }

@@ -66,15 +66,7 @@ pub fn first_dues(items: [Size], windows: [Window]) -> List<Due> {
   }
 
   var dues = List<Due>()
-  for at, item in items {
-    invariant every due in dues {
-      any done in items { is_first_due(due, windows[done]) }
-    }
-
-    invariant every done in items[..at] {
-      is_first_due(none, windows[done]) or any due in dues { is_first_due(due, windows[done]) }
-    }
-
+  for item in items {
     if first_due(windows[item]) is some(due) { dues.push(due) }
   }
 
@@ -114,11 +106,9 @@ pub fn is_kept(window: Window, days: [Int]) -> Bool {
       return false
     }
 
-    prove days.has(day)
     next = due.after(day)
   }
 
-  prove if next is some(due) { not meets_run(days, due.day, interval) }
   next is none
 }
 
@@ -169,16 +159,7 @@ proof fn gap_limits_the_move(
     == (next - previous <= interval or next - interval <= other <= previous + interval)
 
   spec moved = days.filter(own => own != days[at]) + [other]
-  prove every day in moved { day == other or day <= previous or next <= day }
-  prove moved.has(other) and every day in days { day == days[at] or moved.has(day) }
-  prove (at == 0 or moved.has(previous)) and (at + 1 == days.size or moved.has(next))
-  if next - previous <= interval or next - interval <= other <= previous + interval {
-    prove every end in window.first + interval - 1..=window.last {
-      meets_run(moved, end, interval)
-    } by {
-      prove meets_run(days, end, interval)
-    }
-  } else {
+  if next - previous > interval and not (next - interval <= other <= previous + interval) {
     prove not meets_run(moved, previous + interval, interval)
       or not meets_run(moved, next - 1, interval)
   }

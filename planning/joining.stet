@@ -55,15 +55,7 @@ pub fn rounds_for(items: [Size], windows: [Window], booked: [Int], added: [Int])
   }
 
   var rounds = Rounds()
-  for at, item in items {
-    invariant every done in items[..at] { rounds.has(done) }
-    invariant every done, round in rounds {
-      items.has(done)
-        and round.window == windows[done]
-        and is_sound(round)
-        and are_right_days(round.days, round.window, booked, added)
-    }
-
+  for item in items {
     rounds[item] = Round { window: windows[item], days: days_for(windows[item], booked, added) }
   }
 
@@ -129,15 +121,7 @@ fn days_when_due(window: Window, booked: [Int], added: [Int]) -> List<Int> {
 
     prove meets_run(booked + added, due.day, interval)
     day = latest_visit(booked, added, due.day) else panic("the visits keep the interval")
-    prove previous < day
-    spec before = days
     days.push(day)
-    prove every end in window.first + interval - 1..day + interval {
-      meets_run(days, end, interval)
-    } by {
-      if end < due.day { prove meets_run(before, end, interval) } else { prove days.has(day) }
-    }
-
     next = due.after(day)
     spec previous = day
   }
@@ -180,10 +164,6 @@ fn make_up_needs(edit days: List<Int>, window: Window, offered: [Int], when_due:
 
   end = day_list.count_through(offered, window.last)
   for at in reverse 0..end {
-    invariant are_distinct(days)
-      and (old days).size <= days.size <= max(window.needs, (old days).size)
-    invariant every day in old days { days.has(day) }
-    invariant every passed in at..end { days.has(offered[passed]) }
     invariant every day in days {
       (old days).has(day)
         or (offered.has(day)
@@ -206,11 +186,8 @@ proof fn all_days_are_enough(days: [Int], booked: [Int], added: [Int], first: In
 
   if first <= last {
     all_days_are_enough(days, booked, added, first, last - 1)
-    counting.split_within(days, first, last - 1, last)
     counting.split_within(booked, first, last - 1, last)
     counting.split_within(added, first, last - 1, last)
     counting.count_one_day(days, last)
-    counting.count_one_day(booked, last)
-    counting.count_one_day(added, last)
   }
 }

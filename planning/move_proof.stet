@@ -62,28 +62,9 @@ proof fn leeway_is_right(
 
   claim has_right_leeway(visit, visits, windows, unavailable, taken_days)
 
-  prove every item in visit.members {
-    item < windows.size and can_be_served(windows[item], unavailable)
-  } by {
-    prove days_of(item, visits).has(visit.day)
-  }
-
   prove every day: Int {
     fits_leeway(day, visit, taken_days) == could_be_on(day, visit, visits, windows, unavailable)
-  } by {
-    prove every item in visit.members {
-      (is_inside(day, windows[item])
-          and (rounds.get(item) is not some(round) or intervals.could_move(round, visit.day, day)))
-        == (is_inside(day, windows[item])
-          and keeps_interval(
-            days_of(item, visits).filter(own => own != visit.day) + [day],
-            windows[item],
-          ))
-    }
   }
-
-  prove fits_leeway(visit.leeway.earliest, visit, taken_days)
-    and fits_leeway(visit.leeway.latest, visit, taken_days)
 }
 
 proof fn one_move_is_a_joint_move(
@@ -100,7 +81,6 @@ proof fn one_move_is_a_joint_move(
   spec days = visits.map(own => own.day).with_item_at(at, day)
   claim could_all_be_on(days, visits, windows, unavailable)
 
-  prove are_distinct(days)
   prove every item, window in windows {
     if can_be_served(window, unavailable) {
       keeps_interval(days_after_move(item, days, visits), window)
@@ -190,18 +170,9 @@ proof fn same_days_after_move(
 
   prove every at, visit in visits {
     if visit.members.has(item) { moved.has(days[at]) }
-  } by {
-    prove every step, day in round.days { day != visit.day or moved[step] == days[at] }
-  }
-
-  prove every step, day in moved {
-    any at, visit in visits { visit.members.has(item) and days[at] == day }
-  } by {
-    prove any visit in visits { visit.day == round.days[step] and visit.members.has(item) }
   }
 
   runs.more_days_keep_it(moved, after, round.window)
-  runs.more_days_keep_it(after, moved, round.window)
 }
 
 // What `can_move_all` works out from a plan's private fields.

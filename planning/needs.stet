@@ -49,9 +49,6 @@ pub fn divide(windows: [Window], booked_days: [Int], closed_days: [Int]) -> Need
       is_divided(windows[done], needs.booked[done], needs.added[done], booked_days, closed_days)
     }
 
-    invariant lists_unserved(needs.unserved, windows, closed_days, item)
-    invariant lists_intervals(needs.with_intervals, windows, closed_days, item)
-
     entry = unserved_entry(item, window, closed_days, closure_starts)
     total = if entry is none { window.needs } else { 0 }
     if entry is some(unserved) {

@@ -46,9 +46,6 @@ proof fn unserved_are_named(
     }
   } by {
     closed_days_agree(windows[entry.item], closed_days, unavailable)
-    if would_serve(days, windows[entry.item], unavailable) {
-      only_servable_items_are_served(days, windows[entry.item], unavailable)
-    }
   }
 
   prove every window in windows {

@@ -50,10 +50,4 @@ pub spec fn are_joined_when_due(joined: [Int], window: Window, days: [Int]) -> B
 pub proof fn more_days_keep_it(days: [Int], more: [Int], window: Window) {
   require every day in days { more.has(day) }
   claim if keeps_interval(days, window) { keeps_interval(more, window) }
-
-  if window.interval is some(interval) {
-    prove every end in window.first + interval - 1..=window.last {
-      if meets_run(days, end, interval) { meets_run(more, end, interval) }
-    }
-  }
 }
