@@ -16,18 +16,21 @@
 5. An item goes unserved only if no choice of days could serve it, and then it's named.
 6. A move that the plan allows never costs an item a visit, whether it's one visit's, by `can_move`,
    or several that are all made, by `can_move_all`.
-7. `can_move` refuses any visit that isn't in the plan, such as an outdated one from an earlier plan.
+7. `can_move` refuses any visit that isn't in the plan, such as an outdated one from an earlier
+   plan.
 8. A served item is never overdue inside its window, in the plan or after any move that the plan
    allows: every run of as many days as its interval holds a visit of which it's a member.
 
 ## Other rules that a user would notice
 - A booking on an unavailable day refuses the call even if the day is in no item's window, and the
   failure names the earliest such day.
-- An item that can't be fully served gets no visits, not even a booked one, and none is added for it.
+- An item that can't be fully served gets no visits, not even a booked one, and none is added for
+  it.
 - An item's visits may be on consecutive days.
 - A booked visit that serves nothing stays in the plan, with no members.
 - A window that ends before it starts has no days, so its item is unserved if it needs a visit.
 - An item that needs no visits and has no interval is in no visit, and is never named as unserved.
-- An interval below 1 leaves its item unserved even if it needs no visits, or its window has no days.
+- An interval below 1 leaves its item unserved even if it needs no visits, or its window has no
+  days.
 - A move keeps an item's interval only by the visits of which it's a member. Another visit in its
   window doesn't count.

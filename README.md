@@ -3,7 +3,7 @@
 A Stet package that chooses the fewest visits that fall inside every item's window of acceptable
 days. Give it the windows, the visits that are already booked and the days that are unavailable. It
 returns each visit's day, the items that it serves and how far it can slide, and names the items
-that can't be served.
+that can't be served. An item may also have a longest interval between its visits.
 
 ## Using it
 
@@ -38,54 +38,81 @@ day 19 (8 to 19): lift
 can't serve: fan
 ```
 
-A day is any Int, and an item is known by its position in `windows`. [demo/main.stet](demo/main.stet)
-does the same with calendar dates. Build it with `stet build demo/main.stet -o tmp/demo`.
+A day is any Int, and an item is known by its position in `windows`.
+[demo/main.stet](demo/main.stet) does the same with calendar dates. Build it with `stet build
+demo/main.stet -o tmp/demo`.
 
 | Name | What it is |
 |-|-|
-| `Window { first, last, needs }` | The days on which an item may be served, both ends included, and how many visits it needs, which is 1 by default. |
+| `Window { first, last, needs, interval }` | The days on which an item may be served, both ends included, how many visits it needs, which is 1 by default, and its longest interval in days, if it has one. |
 | `plan(windows, booked, unavailable)` | Makes a `Plan`. The last two lists are optional and may be in any order, and a repeated day counts once. It fails with `BookedOnUnavailableDay { day }` if a day is in both. |
 | `plan.visits` | All the visits, booked and added, by day. Each has `day`, `is_booked`, `members` and `leeway`. |
-| `plan.unserved` | Each `item` whose window has too few available days, with its `available_days`. |
+| `plan.unserved` | Each `item` whose window has too few available days, or whose interval can't be kept, with its `available_days` and any `closure`. The count stops at 2^56, and any days beyond that are in `more_available_days`. |
 | `plan.added_count()` | How many visits are left to book. |
-| `plan.can_move(visit, day)` | Whether the visit could be on that day and serve the same items, if no other moves. It's false for a visit that isn't in `plan.visits`, such as one from an earlier plan that has since changed. |
-| `plan.can_move_all(days)` | Whether `can_move` allows each visit the day at its position in `days`, and no two days are the same. Give one that stays its own day. |
+| `plan.can_move(visit, day)` | Whether the visit could be on that day and serve the same items, intervals included, if no other moves. It's false for a visit that isn't in `plan.visits`, such as one from an earlier plan that has since changed. |
+| `plan.can_move_all(days)` | Whether the visits could all move at once, each to the day at its position in `days`. Give one that stays its own day. |
 
-**Leeway** is the `earliest` and `latest` day on which a visit could serve the same items, with the
-other visits left where they are. A day between the two may be unavailable or have another visit, so
-ask `can_move`. Each added visit is as late as it can be, so its room to slide is all earlier. A
-booked visit has none.
+**Intervals.** "At least every 91 days" is `Window { first: 0, last: 364, needs: 4, interval: 91 }`.
+Every run of 91 days inside the window then holds one of the item's visits, and unavailable days
+count as days. `needs` becomes a minimum, even if it's 0.
+
+The item is first due on its window's 91st day. It joins the latest visit on or before that, booked
+or added, and is next due 91 days after that visit, until its window ends. If it needs more visits
+than that, it takes booked ones first and then the latest, as any item does.
+
+It's unserved if its window holds 91 unavailable days in a row. Its entry's `closure` then has the
+`first` and `last` day of the earliest such closure, cut to the window, so that you can split the
+window there. An interval below 1 leaves its item unserved, with no closure.
+
+**Leeway** is the `earliest` and `latest` day on which a visit could serve the same items and keep
+their intervals, with the other visits left where they are. A day between the two may be unavailable
+or have another visit, so ask `can_move`. Each added visit is as late as it can be, so its room to
+slide is all earlier. A booked visit has none.
 
 **To move more than one visit, ask `can_move_all`.** Leeways can overlap. If a window from 1 to 9
 needs two visits, `can_move` allows each of them day 5, but moving both would leave the item one
-visit. So `plan.can_move_all([5, 5])` is false, and `plan.can_move_all([4, 5])` is true. No visit may take
-a day that another has in the plan, even if that one is leaving. These two are on days 8 and 9, so
-`plan.can_move_all([7, 8])` is false, though it would be harmless.
+visit. So `plan.can_move_all([5, 5])` is false, and `plan.can_move_all([4, 5])` is true.
 
-**Size.** Time and memory grow with the lists and with the total number of visits needed, and not
-with the windows' widths. A million windows take about a second. No limit is set on `needs`, so
-check one that comes from outside: an item that's given ten million visits takes about 1.5 GB.
+**Moves that `can_move_all` allows are safe only when all of them are made.** A visit may take a day
+that another is leaving, pass another, or go outside its own leeway. Give that window an interval of
+5, and its visits are on days 5 and 9. They may move together to 3 and 8, but if only the first
+moves, the item has no visit from day 4 to day 8.
+
+**Size.** Time and memory grow with the lists and with the visits that items are given, and not with
+the windows' widths or the intervals' lengths. A million windows take about a second, or five if
+they all have intervals. No limit is set on `needs`, or on the visits that a short interval calls
+for in a wide window, so check any that come from outside: an item that's given ten million visits
+takes about 1.7 GB.
 
 ## What's proved
 
-For every input, by the claims in visits.stet, whose terms are in rules.stet:
+For every input, by the claims in visits.stet, whose terms are in rules.stet,
+planning/runs.stet and planning/closures.stet:
 
-- Every item with enough available days gets exactly the visits that it needs, on different days
-  inside its window. Every other item gets none, and is named in `unserved`.
-- An item whose window has more visits than it needs takes booked ones first, and of each kind the
-  latest.
+- An item is named in `unserved` exactly when it has too few available days, an interval below 1, or
+  as many unavailable days in a row as its interval. No choice of days could have served it, and it
+  gets no visits. Its entry has the count and the closure that are described above.
+- Every other item gets at least the visits that it needs, on different days inside its window, and
+  is never overdue there.
+- An item with no interval gets exactly the visits that it needs. It takes booked ones first, and of
+  each kind the latest. One with an interval joins the latest visit by each due day, and takes just
+  as many more as it needs, in that same order.
 - No visit is on an unavailable day.
 - Every booked visit is in the plan, on its own day.
-- No choice of days serves those items with fewer added visits, and every added visit has a member.
+- No choice of days serves those items, intervals included, with fewer added visits, and every added
+  visit has a member.
 - Each added visit is as late as it can be: by every date, any other choice of days that serves
   those items has added at least as many. No visit has room to slide later.
 - `can_move` allows each of the plan's visits its own day. It allows an added visit another day
-  exactly when that day is available, has no visit and is inside every member's window. The
-  leeway's ends are the first and last of the days that it allows.
+  exactly when that day is available, has no visit, is inside every member's window and keeps every
+  member's interval. The leeway's ends are the first and last of the days that it allows.
 - `can_move` allows no day to a `Visit` that isn't equal to one of the plan's.
-- `can_move_all` is true exactly when there's a day for each visit, `can_move` allows each one, and
-  no two are the same. After those moves, every served item still has all its visits on different
-  days inside its window, none is on an unavailable day, and no booked one has moved.
+- `can_move_all` is true exactly when each visit has a day, no two have the same, no booked visit
+  moves, none is on an unavailable day, each is inside its members' windows, and every served item's
+  interval is kept.
+- After one move that `can_move` allows, or all of those that `can_move_all` does, every served item
+  still has all its visits on different days inside its window, and is never overdue there. No visit
+  is on an unavailable day, and no booked one has moved.
 - `plan` fails exactly when a booked day is unavailable, and names the earliest such day. Otherwise
   it returns a plan, and never panics or loops forever, as long as memory lasts.
 
@@ -94,17 +121,20 @@ For every input, by the claims in visits.stet, whose terms are in rules.stet:
 - A plan knows only the lists that it was made from, and asking about a move doesn't record it. So
   give `can_move_all` every move since the plan was made. If a window, a booking or a closure
   changes, make a new plan.
-- Moves that `can_move_all` refuses may still be harmless, as `[7, 8]` is above.
+- Nothing is promised if only some of the moves that `can_move_all` allowed are made.
+- Moves are judged with each visit's members unchanged. One that's refused might do if items changed
+  visits.
 - Nothing is proved about time or memory.
 
 ## What's only tested
 
-- Speed. test/large.stet plans inputs of a million windows or days, checks the answers, asks about
-  each visit's moves, and fails if planning one input or checking its moves takes over 20 seconds.
+- Speed. test/large.stet plans inputs of a million windows or days, with and without intervals,
+  checks the answers, asks about each visit's moves, and fails if planning one input or checking its
+  moves takes over 20 seconds.
 - `Window.has`, the failure's message and the demo's output, by examples.
 
 In case a claim is worded wrongly, the tests also compare thousands of plans on a calendar of 8 days
 with a search through every set of days, and hundreds on one of 200 days with a planner that walks
-it a day at a time.
+it a day at a time. Both run with and without intervals.
 
 No rule depends on a check at run time.
