@@ -39,8 +39,8 @@ can't serve: fan
 ```
 
 A day is any Int, and an item is known by its position in `windows`.
-[demo/main.stet](demo/main.stet) does the same with calendar dates. Build it with `stet build
-demo/main.stet -o tmp/demo`.
+[demo/main.stet](demo/main.stet) does the same with calendar dates. Build it with
+`stet build demo/main.stet -o tmp/demo`.
 
 | Name | What it is |
 |-|-|
