@@ -1,14 +1,14 @@
 # Notes
 
 ## Open questions about the spec
-- **How should an unserved entry give more available days than a Size holds?** An interval can leave
-  an item unserved in a window of up to 2^64 days, and `available_days` stops at 2^56. A wider type
-  would break programs that read it today, so it stays a Size, and any days beyond 2^56 are in
-  `more_available_days`. The alternative is one i128, which callers would have to convert.
+- **Should an item leave a visit that a move has made spare for it?** An item with an interval may
+  have visits on days 5, 12 and 22, and need only two of them once the last moves to day 14. A move
+  keeps every visit's members, so it stays in all three. That costs no extra call-out, since rule 3
+  still holds. The alternative is to drop it from one, after its owner has been told that day.
 
 ## Rules that must always hold
 1. Every served item gets the visits that it needs, on different days inside its window. It gets
-   more only where its interval calls for them.
+   more only where its interval called for them when the plan was made.
 2. No visit lands on an unavailable day.
 3. Nobody pays for a call-out that they could have done without: no choice of days serves the same
    items, intervals included, with fewer added visits.
@@ -20,6 +20,10 @@
    plan.
 8. A served item is never overdue inside its window, in the plan or after any move that the plan
    allows: every run of as many days as its interval holds a visit of which it's a member.
+9. A move is made exactly when `can_move` allows it.
+10. Making a move changes no other visit's day, no visit's members and no unserved entry. The plan
+    that it was made in stays as it was.
+11. All these rules hold of a plan after any number of moves, too.
 
 ## Other rules that a user would notice
 - A booking on an unavailable day refuses the call even if the day is in no item's window, and the
@@ -34,3 +38,5 @@
   days.
 - A move keeps an item's interval only by the visits of which it's a member. Another visit in its
   window doesn't count.
+- A move that's refused because the plan doesn't have the visit fails like any other, even if it's
+  to the visit's own day.
