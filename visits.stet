@@ -499,7 +499,7 @@ fn visits_on(
     leeway = if is_booked {
       Leeway { earliest: day, latest: day }
     } else {
-      leeway_module.of(day, members, windows, rounds, taken_days)
+      leeway_module.of(day, members, leeway_module.overlap(members, windows), rounds, taken_days)
     }
 
     visits.push(Visit { day, is_booked, members, leeway })

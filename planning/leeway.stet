@@ -49,12 +49,16 @@ pub spec fn is_exact(
     }
 }
 
+pub spec fn is_overlap(shared: Span, members: [Size], windows: [Window]) -> Bool {
+  every day: Int {
+    (shared.first <= day <= shared.last) == suits_all(day, members, windows)
+  }
+}
+
 // The days that are inside all the windows at the positions in `members`.
 pub fn overlap(members: [Size], windows: [Window]) -> Span {
   proved require every item in members { item < windows.size }
-  claim every day: Int {
-    (result.first <= day <= result.last) == suits_all(day, members, windows)
-  }
+  claim is_overlap(result, members, windows)
 
   var first = Int.min_value(), last = Int.max_value()
   for item in members {
@@ -65,17 +69,20 @@ pub fn overlap(members: [Size], windows: [Window]) -> Span {
   Span { first, last }
 }
 
-// The leeway of a visit on `day` that serves the windows at the positions in `members`. The day
+// The leeway of a visit on `day` that serves `members`, whose windows overlap in `shared`. The day
 // list `taken` has the unavailable days and those of all the visits.
-pub fn of(day: Int, members: [Size], windows: [Window], rounds: Rounds, taken: [Int]) -> Leeway {
-  proved require is_ascending(taken), suits_all(day, members, windows)
+pub fn of(day: Int, members: [Size], shared: Span, rounds: Rounds, taken: [Int]) -> Leeway {
+  proved require is_ascending(taken), shared.first <= day <= shared.last
   proved require every item in members {
     rounds.get(item) is not some(round) or (is_sound(round) and round.days.has(day))
   }
 
-  claim is_exact(result, day, members, windows, rounds, taken)
+  claim every windows: List<Window> {
+    if is_overlap(shared, members, windows) {
+      is_exact(result, day, members, windows, rounds, taken)
+    }
+  }
 
-  shared = overlap(members, windows)
   var first = shared.first, last = shared.last
   for at, item in members {
     invariant first <= day <= last

@@ -105,10 +105,7 @@ proof fn one_move_is_a_joint_move(
 
 spec fn are_overlaps(overlaps: [Span], visits: [Visit], windows: [Window]) -> Bool {
   overlaps.size == visits.size and every at, visit in visits {
-    every day: Int {
-      (overlaps[at].first <= day <= overlaps[at].last)
-        == leeway_module.suits_all(day, visit.members, windows)
-    }
+    leeway_module.is_overlap(overlaps[at], visit.members, windows)
   }
 }
 
