@@ -61,6 +61,15 @@ BookedOnUnavailableDay is Shown {
   fn text(self) -> Text { "a visit is booked on day {@day}, which is unavailable" }
 }
 
+// The visit on `visit_day` can't move to `asked_day`, or isn't one of the plan's.
+pub data MoveRefused { visit_day: Int, asked_day: Int }
+
+MoveRefused is Shown {
+  fn text(self) -> Text {
+    "the visit on day {@visit_day} can't move to day {@asked_day}"
+  }
+}
+
 // Adds as few visits as possible to the booked ones, each as late as it can be. The lists may be in
 // any order, and a day that's repeated counts once.
 pub fn plan(windows: [Window], booked: [Int] = [], unavailable: [Int] = []) -> Plan
@@ -366,6 +375,25 @@ pub fn Plan.can_move_all(self, days: [Int]) -> Bool {
   not day_list.has_repeat(days)
 }
 
+// Returns a plan that has the visit on `day`, and leaves this one as it was. Every visit keeps its
+// members, but any leeway may change, so take the visit for the next move from the new plan.
+pub fn Plan.move(self, visit: Visit, day: Int) -> Plan fails MoveRefused {
+  if not @can_move(visit, day) { fail MoveRefused { visit_day: visit.day, asked_day: day } }
+  if day == visit.day { return self }
+
+  var visits = @visits, overlaps = @overlaps, taken_days = @taken_days, rounds = @rounds
+  from = @position_of(visit.day)
+  visits.remove(from)
+  to = visits.partition_point(other => other.day < day)
+  visits.insert(to, Visit { ..visit, day })
+  overlaps.remove(from)
+  overlaps.insert(to, @overlaps[from])
+  day_list.move(edit taken_days, visit.day, day)
+  intervals.move_visit(edit rounds, visit.members, visit.day, day)
+  renew_leeways(edit visits, overlaps, rounds, taken_days)
+  Plan { visits, unserved: @unserved, closed_days: @closed_days, taken_days, overlaps, rounds }
+}
+
 // Whether the item's interval is kept once its visits are on `days`.
 fn Plan.keeps_round(self, item: Size, round: Round, days: [Int]) -> Bool {
   proved require is_round_of(item, round, @visits, @overlaps), days.size == @visits.size
@@ -403,6 +431,14 @@ fn overlaps_of(visits: [Visit], windows: [Window]) -> List<Span> {
   claim are_overlaps(result, visits, windows)
 
   visits.map(visit => leeway_module.overlap(visit.members, windows))
+}
+
+// A move frees one day and takes another, which can change the leeway of any added visit.
+fn renew_leeways(edit visits: [Visit], overlaps: [Span], rounds: Rounds, taken_days: [Int]) {
+  for at, edit visit in visits {
+    if visit.is_booked { continue }
+    visit.leeway = leeway_module.of(visit.day, visit.members, overlaps[at], rounds, taken_days)
+  }
 }
 
 // Makes the booked and the added visits, and puts them in order of their days.

@@ -31,6 +31,14 @@ pub fn union(days: [Int], others: [Int]) -> List<Int> {
   of(days + others)
 }
 
+// Takes `day` out, and puts `other` in.
+pub fn move(edit days: List<Int>, day: Int, other: Int) {
+  proved require is_ascending(days), days.has(day), not days.has(other)
+
+  days.remove(count_before(days, day))
+  days.insert(count_before(days, other), other)
+}
+
 // How many of the days are earlier than `day`.
 pub fn count_before(days: [Int], day: Int) -> Size {
   proved require is_ascending(days)

@@ -35,6 +35,14 @@ test "every set of eight days answers as a walk through it would" {
   }
 }
 
+test "a day that's moved takes its place in order" {
+  var days: List<Int> = [2, 4, 6]
+  day = each(2, 4, 6)
+  other = each(1, 3, 5, 7)
+  move(edit days, day, other)
+  expect days == of([2, 4, 6, other].filter(kept => kept != day))
+}
+
 test "the ends of Int's range are days like any other" {
   days = [min_day, min_day + 1, max_day - 1, max_day]
   expect count_between(days, min_day, max_day) == 4

@@ -138,6 +138,13 @@ pub fn Round.room(self, day: Int) -> Span {
   Span { first: Int(next - interval), last: Int(previous + interval) }
 }
 
+// Moves the members' visit from `day` to `other`, in the round of each that has one.
+pub fn move_visit(edit rounds: Rounds, members: [Size], day: Int, other: Int) {
+  for item in members {
+    if edit rounds.get(item) is some(round) { day_list.move(edit round.days, day, other) }
+  }
+}
+
 // Only the runs between the visit's two neighbors can lose their last visit. If there are any, the
 // new day has to be in the first and the last of them, and then it's in them all.
 proof fn gap_limits_the_move(
