@@ -1,6 +1,6 @@
 // What the tests against models share: a calendar that's short enough to walk, and what each item
 // is due on it.
-import visits { Closure, Plan, Unserved, Window }
+import visits { Closure, MoveRefused, Plan, Unserved, Window }
 
 // The calendar has `day_count` days from `origin` on, and every window and listed day is in it.
 pub data Case {
@@ -116,4 +116,23 @@ pub fn Case.allows(self, plan: Plan, days: [Int]) -> Bool {
   }
 
   true
+}
+
+// Asks to move the visit at `at`, and checks the answer. Returns the same plan if it's refused.
+pub fn expect_right_move(case: Case, plan: Plan, at: Size, day: Int) -> Plan {
+  visit = plan.visits[at]
+  var days = plan.visits.map(own => own.day)
+  days[at] = day
+  if not case.allows(plan, days) {
+    expect plan.move(visit, day) fails MoveRefused { visit_day: visit.day, asked_day: day }
+    return plan
+  }
+
+  var expected = plan.visits.map(own => (own.day, own.is_booked, own.members))
+  expected[at] = (day, visit.is_booked, visit.members)
+  expected.sort_by(row => row.0)
+  moved = plan.move(visit, day)
+  expect moved.visits.map(own => (own.day, own.is_booked, own.members)) == expected
+  expect moved.unserved == plan.unserved and moved.added_count() == plan.added_count()
+  moved
 }

@@ -2,7 +2,7 @@
 // long for a full search, and has room for long closures and for items that need dozens of visits.
 import random
 import visits { BookedOnUnavailableDay, Leeway, Plan, Visit, Window }
-import ./cases { Case, count_inside, days_of, expect_right_members }
+import ./cases { Case, count_inside, days_of, expect_right_members, expect_right_move }
 
 const day_count = 200
 
@@ -74,6 +74,19 @@ fn expect_right_moves(case: Case, plan: Plan, edit rng: random.Rng) {
   }
 }
 
+// Asks for ten random moves, one after another. Half are to a day that the visit could have.
+fn make_moves(case: Case, first: Plan, edit rng: random.Rng) -> Plan {
+  if first.visits.is_empty() { return first }
+  var plan = first
+  for turn in 0..10 {
+    at = rng.below(plan.visits.size)
+    days = if turn % 2 == 0 { choices(case, plan, plan.visits[at]) } else { case.days() }
+    plan = expect_right_move(case, plan, at, days[rng.below(days.size)])
+  }
+
+  plan
+}
+
 // Up to `run_count` runs of consecutive days, in no order, and with repeats where they overlap.
 fn random_runs(edit rng: random.Rng, origin: Int, run_count: Size, longest: Size) -> List<Int> {
   var days = List<Int>()
@@ -119,6 +132,9 @@ fn expect_agreement(origin: Int, has_intervals: Bool, edit rng: random.Rng) {
   expect plan.visits.map(visit => visit.day) == last_minute_days(case)
   expect_right_members(case, plan)
   expect_right_moves(case, plan, edit rng)
+
+  moved = make_moves(case, plan, edit rng)
+  expect_right_moves(case, moved, edit rng)
 }
 
 test "long plans agree with a walk through the calendar, around zero and at both ends of Int" {

@@ -1,7 +1,7 @@
 // Compares plans on a calendar of eight days with a search through every set of days.
 import random
 import visits { BookedOnUnavailableDay, Leeway, Plan, Window }
-import ./cases { Case, count_inside, days_of, expect_right_members }
+import ./cases { Case, count_inside, days_of, expect_right_members, expect_right_move }
 
 const day_count = 8
 
@@ -18,9 +18,8 @@ fn Case.schedules(self) -> List<List<Int>> {
   schedules
 }
 
-fn expect_best_days(case: Case, plan: Plan) {
+fn expect_best_days(case: Case, plan: Plan, schedules: [List<Int>]) {
   days = plan.visits.map(visit => visit.day)
-  schedules = case.schedules()
   expect schedules.has(days)
   expect schedules.map(other => other.size).min() == days.size
   expect plan.visits.all(visit => visit.is_booked == case.booked.has(visit.day))
@@ -30,10 +29,11 @@ fn expect_best_days(case: Case, plan: Plan) {
   expect schedules.all(other => case.days().all(today => {
     days.count(day => day <= today) <= other.count(day => day <= today)
   }))
+
+  expect plan.visits.all(visit => visit.leeway.latest == visit.day)
 }
 
-fn expect_right_leeway(case: Case, plan: Plan) {
-  schedules = case.schedules()
+fn expect_right_leeway(case: Case, plan: Plan, schedules: [List<Int>]) {
   for at, visit in plan.visits {
     others = plan.visits.map(other => other.day).filter(day => day != visit.day)
     choices = case.days().filter(day => {
@@ -47,7 +47,6 @@ fn expect_right_leeway(case: Case, plan: Plan) {
 
     expect case.days().filter(day => plan.can_move(visit, day)) == choices
     expect visit.leeway == Leeway { earliest: choices[0], latest: choices[choices.size - 1] }
-    expect visit.leeway.latest == visit.day
   }
 }
 
@@ -65,6 +64,21 @@ fn expect_right_joint_moves(case: Case, plan: Plan) {
   }
 }
 
+// Asks for every day for every visit, twice over, and goes on from one of each visit's answers.
+fn expect_right_plans_after_moves(case: Case, first: Plan, schedules: [List<Int>]) {
+  var plan = first
+  for turn in 0..first.visits.size * 2 {
+    at = turn % plan.visits.size
+    answers = case.days().map(day => expect_right_move(case, plan, at, day))
+    changed = answers.filter(answer => answer.visits != plan.visits)
+    if changed.is_empty() { continue }
+    plan = changed[turn % changed.size]
+    expect_right_leeway(case, plan, schedules)
+  }
+
+  if plan.visits != first.visits { expect_right_joint_moves(case, plan) }
+}
+
 fn expect_agreement(case: Case) {
   if case.earliest_clash() is some(day) {
     expect visits.plan(case.windows, case.booked, case.unavailable) fails BookedOnUnavailableDay {
@@ -75,10 +89,12 @@ fn expect_agreement(case: Case) {
   }
 
   plan = visits.plan(case.windows, case.booked, case.unavailable)
-  expect_best_days(case, plan)
+  schedules = case.schedules()
+  expect_best_days(case, plan, schedules)
   expect_right_members(case, plan)
-  expect_right_leeway(case, plan)
+  expect_right_leeway(case, plan, schedules)
   expect_right_joint_moves(case, plan)
+  expect_right_plans_after_moves(case, plan, schedules)
 }
 
 fn random_days(edit rng: random.Rng, origin: Int) -> List<Int> {
