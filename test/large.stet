@@ -1,5 +1,5 @@
 // Plans inputs of a million windows or days, in the shapes that would make a simpler planner take
-// quadratic time, and checks each answer and how long it took.
+// quadratic time, makes a move in each plan, and checks each answer and how long it took.
 import random
 import visits { Closure, Plan, Window }
 
@@ -22,8 +22,34 @@ fn is_overdue(window: Window, start: i128, end: i128) -> Bool {
 fn run(name: Str, windows: [Window], booked: [Int] = [], unavailable: [Int] = []) -> Size {
   start = Clock.monotonic()
   plan = visits.plan(windows, booked, unavailable)
-  expect_in_time("{name}: {plan.added_count()} visits added", Clock.monotonic() - start)
+  planning_time = Clock.monotonic() - start
+  expect_in_time("{name}: {plan.added_count()} visits added", planning_time)
+  check_plan(name, plan, windows, unavailable)
 
+  moved = make_move(name, plan, planning_time)
+  check_plan("{name}, after a move", moved, windows, unavailable)
+  plan.added_count()
+}
+
+// Moves the visit that can go furthest. If none can go anywhere, one is moved to its own day.
+fn make_move(name: Str, plan: Plan, planning_time: Duration) -> Plan {
+  visit = plan.visits.max_by(own => i128(own.day) - own.leeway.earliest) else panic("no visits")
+  day = visit.leeway.earliest
+  start = Clock.monotonic()
+  moved = plan.move(visit, day)
+  elapsed = Clock.monotonic() - start
+  expect_in_time("{name}: day {visit.day} moved to {day}", elapsed)
+
+  // The extra seconds allow for a busy machine.
+  if elapsed > planning_time * 2 + 2s { panic("{name}: the move took far longer than the plan") }
+  if not moved.visits.any(own => own.day == day and own.members == visit.members) {
+    panic("{name}: the visit isn't on day {day}")
+  }
+
+  moved
+}
+
+fn check_plan(name: Str, plan: Plan, windows: [Window], unavailable: [Int]) {
   closed = Set.of(unavailable)
   var received = List.filled(windows.size, 0)
   var first_unseen = windows.map(window => i128(window.first))
@@ -52,7 +78,6 @@ fn run(name: Str, windows: [Window], booked: [Int] = [], unavailable: [Int] = []
   }
 
   check_moves(name, plan)
-  plan.added_count()
 }
 
 // Asks about every visit, which would take quadratic time if each had to be looked for in turn.
@@ -129,6 +154,10 @@ fn main() {
 
   every_other_day = [Window { first: 1, last: size * 2, interval: 2 }]
   expect_added(run("a short interval", every_other_day), size)
+
+  // Every item is a member of the visit that moves, and has an interval to keep.
+  crowd = List.filled(size / 4, Window { first: 1, last: 40, needs: 4, interval: 12 })
+  expect_added(run("one visit with many members", crowd), 4)
 
   // Each item joins two or three of the bookings in its window, and mustn't walk past the rest.
   long = List.filled_by(size, n => Window { first: 0, last: size - 1, interval: size / 3 + n / 9 })
