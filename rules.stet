@@ -72,6 +72,28 @@ pub spec fn days_of(item: Size, visits: [Visit]) -> [Int] {
   visits.filter(visit => visit.members.has(item)).map(visit => visit.day)
 }
 
+// What holds of every plan's visits, however many moves have been made.
+pub spec fn is_good_plan(
+  visits: [Visit],
+  windows: [Window],
+  booked: [Int],
+  unavailable: [Int],
+) -> Bool {
+  has_one_visit_a_day(visits)
+    and keeps_bookings(visits, booked)
+    and (every visit in visits {
+      suits_members(visit, windows) and not unavailable.has(visit.day)
+    })
+    and every item, window in windows {
+      if can_be_served(window, unavailable) {
+        visits_received(visits, item) >= window.needs
+          and keeps_interval(days_of(item, visits), window)
+      } else {
+        visits_received(visits, item) == 0
+      }
+    }
+}
+
 // A booked visit comes before an added one, and otherwise the later comes first.
 pub spec fn is_preferred(visit: Visit, other: Visit) -> Bool {
   if visit.is_booked == other.is_booked { visit.day > other.day } else { visit.is_booked }
@@ -239,5 +261,32 @@ pub spec fn is_harmless_move(
     and every item, window in windows {
       served = days_served(item, window.first, window.last, days, visits)
       served == visits_received(visits, item) and served >= visits_due(window, unavailable)
+    }
+}
+
+// Whether `after` is the same visit as `before`, once the one on day `from` has moved to `to`. Only
+// its leeway is left open.
+pub spec fn is_same_visit(after: Visit, before: Visit, from: Int, to: Int) -> Bool {
+  after.day == (if before.day == from { to } else { before.day })
+    and after.is_booked == before.is_booked
+    and after.members == before.members
+}
+
+// Whether the lists have the same visits, but for that one move.
+pub spec fn are_same_visits(after: [Visit], before: [Visit], from: Int, to: Int) -> Bool {
+  after.size == before.size
+    and (every was in before {
+      any visit in after { is_same_visit(visit, was, from, to) }
+    })
+    and every visit in after {
+      any was in before { is_same_visit(visit, was, from, to) }
+    }
+}
+
+// Whether each item has as many visits in one list as in the other, and as many are added ones.
+pub spec fn have_same_counts(after: [Visit], before: [Visit]) -> Bool {
+  after.count(visit => not visit.is_booked) == before.count(visit => not visit.is_booked)
+    and every item: Size {
+      visits_received(after, item) == visits_received(before, item)
     }
 }

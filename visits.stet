@@ -11,7 +11,7 @@ must not panic
 import ./planning/choosing
 import ./planning/closures
 import ./planning/counting {
-  are_distinct, free_within, is_ascending, is_never_ahead, made_by, within,
+  are_distinct, free_within, is_ascending, is_moved, is_never_ahead, made_by, within,
 }
 import ./planning/day_list
 import ./planning/grouping
@@ -26,6 +26,7 @@ part rules
 part planning/plan_proof
 part planning/interval_proof
 part planning/move_proof
+part planning/moved_plan_proof
 part planning/waiting_proof
 
 pub type Window = window_module.Window
@@ -48,7 +49,27 @@ pub type Plan {
   // For each visit, the days that are inside all its members' windows.
   overlaps: List<Span>,
   rounds: Rounds,
+
+  // The lists that `plan` was given. They aren't stored, and are only here for claims.
+  windows: ProofOnly<List<Window>>,
+  booked: ProofOnly<List<Int>>,
+  unavailable: ProofOnly<List<Int>>,
 }
+  // A proof's lists have no limit, but these were real ones.
+  claim max(@windows.size, max(@booked.size, @unavailable.size)) <= Size.max_items()
+
+  // Whether a plan is new or comes from any number of moves, it keeps the rules and its leeways
+  // are right.
+  claim is_good_plan(@visits, @windows, @booked, @unavailable)
+  claim every visit in @visits {
+    has_right_leeway(visit, @visits, @windows, @unavailable, @taken_days)
+  }
+
+  // The private fields agree with the visits.
+  claim are_same_days(@closed_days, @unavailable)
+  claim are_taken_days(@taken_days, @visits, @unavailable)
+  claim are_overlaps(@overlaps, @visits, @windows)
+  claim are_rounds(@rounds, @visits, @windows, @unavailable)
   claim has_one_visit_a_day(@visits)
   claim is_ascending(@closed_days) and is_ascending(@taken_days)
   claim @overlaps.size == @visits.size
@@ -77,6 +98,11 @@ pub fn plan(windows: [Window], booked: [Int] = [], unavailable: [Int] = []) -> P
   claim terminates
   claim fails == any day in booked { unavailable.has(day) }
   claim if fails BookedOnUnavailableDay(clash) { is_earliest_clash(clash.day, booked, unavailable) }
+
+  // So the claims on a Plan and its methods are about the caller's own lists.
+  claim if succeeds {
+    result.windows == windows and result.booked == booked and result.unavailable == unavailable
+  }
 
   // Visits fall only where they may, and each item gets what it's due. rules.stet has the terms.
   claim if succeeds { keeps_bookings(result.visits, booked) }
@@ -280,9 +306,7 @@ pub fn plan(windows: [Window], booked: [Int] = [], unavailable: [Int] = []) -> P
 
   proof rounds_join_when_due(rounds, visits, windows, unavailable, booked_days, added_days)
   proof plan_is_good(rounds, visits, windows, booked, unavailable)
-  prove every day: Int {
-    taken_days.has(day) == (unavailable.has(day) or any other in visits { other.day == day })
-  }
+  prove are_taken_days(taken_days, visits, unavailable)
 
   prove every visit in visits {
     has_right_leeway(visit, visits, windows, unavailable, taken_days)
@@ -300,13 +324,16 @@ pub fn plan(windows: [Window], booked: [Int] = [], unavailable: [Int] = []) -> P
 
   overlaps = overlaps_of(visits, windows)
   proof rounds_fit_overlaps(rounds, overlaps, visits, windows, unavailable)
-  planned = Plan { visits, unserved: needs.unserved, closed_days, taken_days, overlaps, rounds }
-  prove every visit in planned.visits {
-    every day: Int {
-      planned.can_move(visit, day) == could_be_on(day, visit, planned.visits, windows, unavailable)
-    }
-  } by {
-    prove planned.can_move(visit, day) == fits_leeway(day, visit, planned.taken_days)
+  planned = Plan {
+    visits,
+    unserved: needs.unserved,
+    closed_days,
+    taken_days,
+    overlaps,
+    rounds,
+    windows: proof_only(windows),
+    booked: proof_only(booked),
+    unavailable: proof_only(unavailable),
   }
 
   prove every at, visit in planned.visits {
@@ -324,23 +351,6 @@ pub fn plan(windows: [Window], booked: [Int] = [], unavailable: [Int] = []) -> P
     one_move_is_a_joint_move(at, day, planned.visits, windows, booked, unavailable)
   }
 
-  prove every days: List<Int> {
-    planned.can_move_all(days) == could_all_be_on(days, planned.visits, windows, unavailable)
-  } by {
-    checks_are_right(
-      days, planned.visits, windows, booked, unavailable, planned.closed_days, planned.overlaps,
-      planned.rounds,
-    )
-  }
-
-  prove every days: List<Int> {
-    if planned.can_move_all(days) {
-      is_harmless_move(days, planned.visits, windows, booked, unavailable)
-    }
-  } by {
-    distinct_moves_are_harmless(days, planned.visits, windows, booked, unavailable)
-  }
-
   planned
 }
 
@@ -350,8 +360,9 @@ pub fn Plan.added_count(self) -> Size { @visits.count(visit => not visit.is_book
 // Whether this plan has the visit, and it could be on `day` and serve the same items, with the
 // other visits left where they are.
 pub fn Plan.can_move(self, visit: Visit, day: Int) -> Bool {
-  // The claims on `plan` cover its own visits. Any other is refused, even its own day.
-  claim if result { @visits.has(visit) }
+  // A visit that isn't the plan's is refused, even its own day.
+  claim result == (@visits.has(visit) and could_be_on(day, visit, @visits, @windows, @unavailable))
+  claim if result { visit.leeway.earliest <= day <= visit.leeway.latest }
 
   @has_room(visit, day) and @has_visit(visit)
 }
@@ -360,6 +371,17 @@ pub fn Plan.can_move(self, visit: Visit, day: Int) -> Bool {
 // One may take a day that another is leaving, so these moves are safe only when all are made.
 pub fn Plan.can_move_all(self, days: [Int]) -> Bool {
   claim result == passes_checks(days, @visits, @closed_days, @overlaps, @rounds)
+  claim result == could_all_be_on(days, @visits, @windows, @unavailable) by {
+    checks_are_right(
+      days, @visits, @windows, @booked, @unavailable, @closed_days, @overlaps, @rounds,
+    )
+  }
+
+  claim if result {
+    is_harmless_move(days, @visits, @windows, @booked, @unavailable)
+  } by {
+    distinct_moves_are_harmless(days, @visits, @windows, @booked, @unavailable)
+  }
 
   if days.size != @visits.size { return false }
   for at, day in days {
@@ -378,20 +400,57 @@ pub fn Plan.can_move_all(self, days: [Int]) -> Bool {
 // Returns a plan that has the visit on `day`, and leaves this one as it was. Every visit keeps its
 // members, but any leeway may change, so take the visit for the next move from the new plan.
 pub fn Plan.move(self, visit: Visit, day: Int) -> Plan fails MoveRefused {
+  claim terminates
+  claim fails == not @can_move(visit, day)
+  claim if fails MoveRefused(refusal) {
+    refusal.visit_day == visit.day and refusal.asked_day == day
+  }
+
+  // Only the one day changes, so no item loses a visit and there's no extra call-out to pay for.
+  claim if succeeds { are_same_visits(result.visits, @visits, visit.day, day) }
+  claim if succeeds { have_same_counts(result.visits, @visits) }
+  claim if succeeds {
+    result.unserved == @unserved and result.added_count() == @added_count()
+  }
+
+  claim if succeeds and day == visit.day { identical(result, self) }
+
+  // So the claims on a Plan hold the new one to the same windows, bookings and closures.
+  claim if succeeds {
+    result.windows == @windows and result.booked == @booked and result.unavailable == @unavailable
+  }
+
   if not @can_move(visit, day) { fail MoveRefused { visit_day: visit.day, asked_day: day } }
   if day == visit.day { return self }
 
   var visits = @visits, overlaps = @overlaps, taken_days = @taken_days, rounds = @rounds
-  from = @position_of(visit.day)
-  visits.remove(from)
-  to = visits.partition_point(other => other.day < day)
-  visits.insert(to, Visit { ..visit, day })
-  overlaps.remove(from)
-  overlaps.insert(to, @overlaps[from])
+  proof move_is_possible(self, visit, day)
+  move_in_order(edit visits, edit overlaps, @position_of(visit.day), day)
   day_list.move(edit taken_days, visit.day, day)
   intervals.move_visit(edit rounds, visit.members, visit.day, day)
+  proof move_keeps_rules(self, visit, day, visits, overlaps, rounds, taken_days)
+
+  spec unrenewed = visits
   renew_leeways(edit visits, overlaps, rounds, taken_days)
-  Plan { visits, unserved: @unserved, closed_days: @closed_days, taken_days, overlaps, rounds }
+  proof leeways_change_nothing_else(visits, unrenewed, @visits, visit.day, day, overlaps, @windows)
+  proof move_keeps_rules(self, visit, day, visits, overlaps, rounds, taken_days)
+  prove every own in visits {
+    has_right_leeway(own, visits, @windows, @unavailable, taken_days)
+  } by {
+    leeway_is_right(own, visits, @windows, @booked, @unavailable, rounds, taken_days)
+  }
+
+  Plan {
+    visits,
+    unserved: @unserved,
+    closed_days: @closed_days,
+    taken_days,
+    overlaps,
+    rounds,
+    windows: @windows,
+    booked: @booked,
+    unavailable: @unavailable,
+  }
 }
 
 // Whether the item's interval is kept once its visits are on `days`.
@@ -433,11 +492,56 @@ fn overlaps_of(visits: [Visit], windows: [Window]) -> List<Span> {
   visits.map(visit => leeway_module.overlap(visit.members, windows))
 }
 
+// Gives the visit at `from` a new day, and puts it and its overlap in their place by that day.
+fn move_in_order(edit visits: List<Visit>, edit overlaps: List<Span>, from: Size, day: Int) {
+  proved require from < visits.size, overlaps.size == visits.size, has_one_visit_a_day(visits)
+  proved require every visit in visits { visit.day != day }
+  claim overlaps.size == visits.size and has_one_visit_a_day(visits)
+  claim are_same_visits(visits, old visits, (old visits)[from].day, day)
+  claim have_same_counts(visits, old visits)
+  claim every windows: List<Window> {
+    if are_overlaps(old overlaps, old visits, windows) { are_overlaps(overlaps, visits, windows) }
+  }
+
+  var visit = visits.remove(from)
+  visit.day = day
+  overlap = overlaps.remove(from)
+  to = visits.partition_point(other => other.day < day)
+  visits.insert(to, visit)
+  overlaps.insert(to, overlap)
+  prove every at, own in visits {
+    is_same_visit(own, (old visits)[position_before(at, from, to)], (old visits)[from].day, day)
+      and overlaps[at] == (old overlaps)[position_before(at, from, to)]
+  }
+
+  prove every at, was in old visits {
+    is_same_visit(visits[position_before(at, to, from)], was, (old visits)[from].day, day)
+  }
+}
+
 // A move frees one day and takes another, which can change the leeway of any added visit.
 fn renew_leeways(edit visits: [Visit], overlaps: [Span], rounds: Rounds, taken_days: [Int]) {
+  proved require is_ascending(taken_days), can_find_leeways(visits, overlaps, rounds)
+  claim differ_only_in_leeways(visits, old visits) and have_same_counts(visits, old visits)
+  claim every windows: List<Window> {
+    if are_overlaps(overlaps, old visits, windows) {
+      every visit in visits { has_exact_leeway(visit, windows, rounds, taken_days) }
+    }
+  }
+
   for at, edit visit in visits {
-    if visit.is_booked { continue }
-    visit.leeway = leeway_module.of(visit.day, visit.members, overlaps[at], rounds, taken_days)
+    invariant differ_only_in_leeways(visits, old visits) and have_same_counts(visits, old visits)
+    invariant every windows: List<Window> {
+      if are_overlaps(overlaps, old visits, windows) {
+        every done in 0..at { has_exact_leeway(visits[done], windows, rounds, taken_days) }
+      }
+    }
+
+    visit.leeway = if visit.is_booked {
+      Leeway { earliest: visit.day, latest: visit.day }
+    } else {
+      leeway_module.of(visit.day, visit.members, overlaps[at], rounds, taken_days)
+    }
   }
 }
 

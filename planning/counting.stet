@@ -16,6 +16,13 @@ pub spec fn are_disjoint(days: [Int], others: [Int]) -> Bool {
   every day in days { not others.has(day) }
 }
 
+// Whether `after` has the days of `before`, but with `to` in place of `from`.
+pub spec fn is_moved(after: [Int], before: [Int], from: Int, to: Int) -> Bool {
+  every day: Int {
+    after.has(day) == (day == to or (day != from and before.has(day)))
+  }
+}
+
 // How many of the days are from `first` to `last`, inclusive.
 pub spec fn within(days: [Int], first: Int, last: Int) -> Int {
   days.count(day => first <= day <= last)

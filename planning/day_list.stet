@@ -1,6 +1,8 @@
 // Sets of days, kept as lists in ascending order with no repeats. Every question is answered by
 // binary search, so neither a wide window nor a long closure is ever walked a day at a time.
-import ./counting { are_distinct, free_within, is_ascending, is_union, run_is_unbroken, within }
+import ./counting {
+  are_distinct, free_within, is_ascending, is_moved, is_union, run_is_unbroken, within,
+}
 
 // Puts days in ascending order, and drops the repeats.
 pub fn of(days: [Int]) -> List<Int> {
@@ -34,6 +36,7 @@ pub fn union(days: [Int], others: [Int]) -> List<Int> {
 // Takes `day` out, and puts `other` in.
 pub fn move(edit days: List<Int>, day: Int, other: Int) {
   proved require is_ascending(days), days.has(day), not days.has(other)
+  claim is_ascending(days) and is_moved(days, old days, day, other)
 
   days.remove(count_before(days, day))
   days.insert(count_before(days, other), other)

@@ -1,6 +1,6 @@
 // When an item with an interval falls due. It goes from one visit to the next, so the work depends
 // on how many visits it has, and not on its window's width.
-import ./counting { is_ascending }
+import ./counting { is_ascending, is_moved }
 import ./day_list
 import ./runs { keeps_interval, meets_run }
 import ./window { Span, Window }
@@ -138,9 +138,48 @@ pub fn Round.room(self, day: Int) -> Span {
   Span { first: Int(next - interval), last: Int(previous + interval) }
 }
 
+// Whether `after` is an item's round, if it has one, once the visit on `day` has moved to `other`.
+pub spec fn follows_move(
+  after: Round?,
+  before: Round?,
+  is_member: Bool,
+  day: Int,
+  other: Int,
+) -> Bool {
+  if not is_member { return after == before }
+  was = before else return after is none
+  after is some(round)
+    and round.window == was.window
+    and is_ascending(round.days)
+    and is_moved(round.days, was.days, day, other)
+}
+
 // Moves the members' visit from `day` to `other`, in the round of each that has one.
 pub fn move_visit(edit rounds: Rounds, members: [Size], day: Int, other: Int) {
-  for item in members {
+  proved require every j in 0..members.size {
+    every i in 0..j { members[i] < members[j] }
+  }
+
+  proved require every item in members {
+    rounds.get(item) is not some(round)
+      or (is_ascending(round.days) and round.days.has(day) and not round.days.has(other))
+  }
+
+  claim every item: Size {
+    follows_move(rounds.get(item), (old rounds).get(item), members.has(item), day, other)
+  }
+
+  for at, item in members {
+    invariant every any_item: Size {
+      follows_move(
+        rounds.get(any_item),
+        (old rounds).get(any_item),
+        members[..at].has(any_item),
+        day,
+        other,
+      )
+    }
+
     if edit rounds.get(item) is some(round) { day_list.move(edit round.days, day, other) }
   }
 }

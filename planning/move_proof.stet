@@ -2,26 +2,10 @@
 // harmless.
 part of visits
 
-// What the lemmas below need to know of a plan's visits.
-spec fn is_good_plan(
-  visits: [Visit],
-  windows: [Window],
-  booked: [Int],
-  unavailable: [Int],
-) -> Bool {
-  has_one_visit_a_day(visits)
-    and keeps_bookings(visits, booked)
-    and (every visit in visits {
-      suits_members(visit, windows) and not unavailable.has(visit.day)
-    })
-    and every item, window in windows {
-      if can_be_served(window, unavailable) {
-        visits_received(visits, item) >= window.needs
-          and keeps_interval(days_of(item, visits), window)
-      } else {
-        visits_received(visits, item) == 0
-      }
-    }
+spec fn are_taken_days(taken_days: [Int], visits: [Visit], unavailable: [Int]) -> Bool {
+  every day: Int {
+    taken_days.has(day) == (unavailable.has(day) or any other in visits { other.day == day })
+  }
 }
 
 spec fn fits_leeway(day: Int, visit: Visit, taken_days: [Int]) -> Bool {
@@ -56,10 +40,7 @@ proof fn leeway_is_right(
   require is_good_plan(visits, windows, booked, unavailable),
     are_rounds(rounds, visits, windows, unavailable)
   require visits.has(visit), has_exact_leeway(visit, windows, rounds, taken_days)
-  require every day: Int {
-    taken_days.has(day) == (unavailable.has(day) or any other in visits { other.day == day })
-  }
-
+  require are_taken_days(taken_days, visits, unavailable)
   claim has_right_leeway(visit, visits, windows, unavailable, taken_days)
 
   prove every day: Int {
@@ -190,7 +171,7 @@ spec fn passes_checks(
 }
 
 proof fn checks_are_right(
-  days: List<Int>,
+  days: [Int],
   visits: [Visit],
   windows: [Window],
   booked: [Int],

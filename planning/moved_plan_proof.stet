@@ -1,0 +1,248 @@
+// Why the plan that `move` returns keeps every claim on a Plan.
+part of visits
+
+// Whether a good plan has the visit, and allows it this other day.
+spec fn is_real_move(
+  visit: Visit,
+  day: Int,
+  visits: [Visit],
+  windows: [Window],
+  booked: [Int],
+  unavailable: [Int],
+) -> Bool {
+  is_good_plan(visits, windows, booked, unavailable)
+    and visits.has(visit)
+    and day != visit.day
+    and could_be_on(day, visit, visits, windows, unavailable)
+}
+
+// Where the visit at `at` was, before the one at `from` was taken out and put back at `to`.
+spec fn position_before(at: Int, from: Int, to: Int) -> Int {
+  if at == to {
+    from
+  } else if from <= at < to {
+    at + 1
+  } else if to < at <= from {
+    at - 1
+  } else {
+    at
+  }
+}
+
+spec fn differ_only_in_leeways(after: [Visit], before: [Visit]) -> Bool {
+  after.size == before.size and every at in 0..after.size {
+    after[at].day == before[at].day
+      and after[at].is_booked == before[at].is_booked
+      and after[at].members == before[at].members
+  }
+}
+
+spec fn can_find_leeways(visits: [Visit], overlaps: [Span], rounds: Rounds) -> Bool {
+  overlaps.size == visits.size and every at, visit in visits {
+    overlaps[at].first <= visit.day <= overlaps[at].last and every item in visit.members {
+      rounds.get(item) is not some(round)
+        or (intervals.is_sound(round) and round.days.has(visit.day))
+    }
+  }
+}
+
+proof fn move_is_possible(before: Plan, visit: Visit, day: Int) {
+  spec rounds = before.rounds
+
+  require is_real_move(visit, day, before.visits, before.windows, before.booked, before.unavailable)
+
+  claim before.taken_days.has(visit.day) and not before.taken_days.has(day)
+  claim suits_members(visit, before.windows)
+  claim every item in visit.members {
+    rounds.get(item) is not some(round)
+      or (is_ascending(round.days) and round.days.has(visit.day) and not round.days.has(day))
+  }
+}
+
+// Once each part of a plan has followed the move, they keep the rules and agree with each other.
+proof fn move_keeps_rules(
+  before: Plan,
+  visit: Visit,
+  day: Int,
+  visits: [Visit],
+  overlaps: [Span],
+  rounds: Rounds,
+  taken_days: [Int],
+) {
+  spec windows = before.windows
+  spec booked = before.booked
+  spec unavailable = before.unavailable
+
+  require is_real_move(visit, day, before.visits, windows, booked, unavailable)
+  require are_same_visits(visits, before.visits, visit.day, day)
+  require have_same_counts(visits, before.visits), has_one_visit_a_day(visits)
+  require are_overlaps(overlaps, visits, windows)
+  require is_moved(taken_days, before.taken_days, visit.day, day)
+  require every item: Size {
+    intervals.follows_move(
+      rounds.get(item),
+      before.rounds.get(item),
+      visit.members.has(item),
+      visit.day,
+      day,
+    )
+  }
+
+  claim is_good_plan(visits, windows, booked, unavailable)
+  claim are_rounds(rounds, visits, windows, unavailable)
+  claim are_taken_days(taken_days, visits, unavailable)
+  claim every item, round in rounds { is_round_of(item, round, visits, overlaps) }
+  claim can_find_leeways(visits, overlaps, rounds)
+
+  plan_stays_good(visits, visit, day, before.visits, windows, booked, unavailable)
+  rounds_stay_right(
+    rounds, before.rounds, visits, visit, day, before.visits, windows, booked, unavailable,
+  )
+  taken_days_stay_right(
+    taken_days, before.taken_days, visits, visit, day, before.visits, windows, booked, unavailable,
+  )
+  rounds_fit_overlaps(rounds, overlaps, visits, windows, unavailable)
+  leeways_can_be_found(visits, overlaps, rounds, windows, booked, unavailable)
+}
+
+proof fn item_days_follow(item: Size, after: [Visit], visit: Visit, day: Int, before: [Visit]) {
+  require has_one_visit_a_day(before),
+    before.has(visit),
+    are_same_visits(after, before, visit.day, day)
+  claim if visit.members.has(item) {
+    is_moved(days_of(item, after), days_of(item, before), visit.day, day)
+  } else {
+    are_same_days(days_of(item, after), days_of(item, before))
+  }
+
+  prove every was in before { was.day != visit.day or was == visit }
+}
+
+proof fn plan_stays_good(
+  after: [Visit],
+  visit: Visit,
+  day: Int,
+  before: [Visit],
+  windows: [Window],
+  booked: [Int],
+  unavailable: [Int],
+) {
+  require is_real_move(visit, day, before, windows, booked, unavailable)
+  require are_same_visits(after, before, visit.day, day),
+    have_same_counts(after, before),
+    has_one_visit_a_day(after)
+  claim is_good_plan(after, windows, booked, unavailable)
+
+  prove every was in before { was.day != visit.day or was == visit }
+  prove not booked.has(day) and not booked.has(visit.day)
+  prove keeps_bookings(after, booked)
+  prove every own in after { suits_members(own, windows) and not unavailable.has(own.day) }
+  prove every item, window in windows {
+    if can_be_served(window, unavailable) { keeps_interval(days_of(item, after), window) }
+  } by {
+    item_days_follow(item, after, visit, day, before)
+    if visit.members.has(item) {
+      runs.more_days_keep_it(
+        days_of(item, before).filter(own => own != visit.day) + [day],
+        days_of(item, after),
+        window,
+      )
+    } else {
+      runs.more_days_keep_it(days_of(item, before), days_of(item, after), window)
+    }
+  }
+}
+
+proof fn rounds_stay_right(
+  rounds: Rounds,
+  old_rounds: Rounds,
+  after: [Visit],
+  visit: Visit,
+  day: Int,
+  before: [Visit],
+  windows: [Window],
+  booked: [Int],
+  unavailable: [Int],
+) {
+  require has_one_visit_a_day(before),
+    before.has(visit),
+    are_same_visits(after, before, visit.day, day)
+  require is_good_plan(after, windows, booked, unavailable),
+    are_rounds(old_rounds, before, windows, unavailable)
+  require every item: Size {
+    intervals.follows_move(
+      rounds.get(item),
+      old_rounds.get(item),
+      visit.members.has(item),
+      visit.day,
+      day,
+    )
+  }
+
+  claim are_rounds(rounds, after, windows, unavailable)
+
+  prove every item: Size { rounds.has(item) == old_rounds.has(item) }
+  prove every item, round in rounds {
+    item < windows.size
+      and round.window == windows[item]
+      and has_interval_to_keep(round.window, unavailable)
+      and is_ascending(round.days)
+  }
+
+  prove every item, round in rounds { round.days == days_of(item, after) } by {
+    item_days_follow(item, after, visit, day, before)
+    prove are_same_days(round.days, days_of(item, after))
+    prove is_ascending(days_of(item, after))
+    same_members_sorted(round.days, days_of(item, after), (own, other) => own < other)
+  }
+
+  prove every _, round in rounds { intervals.is_sound(round) }
+}
+
+proof fn taken_days_stay_right(
+  taken_days: [Int],
+  old_taken_days: [Int],
+  after: [Visit],
+  visit: Visit,
+  day: Int,
+  before: [Visit],
+  windows: [Window],
+  booked: [Int],
+  unavailable: [Int],
+) {
+  require is_real_move(visit, day, before, windows, booked, unavailable)
+  require are_same_visits(after, before, visit.day, day)
+  require are_taken_days(old_taken_days, before, unavailable),
+    is_moved(taken_days, old_taken_days, visit.day, day)
+  claim are_taken_days(taken_days, after, unavailable)
+}
+
+proof fn leeways_can_be_found(
+  visits: [Visit],
+  overlaps: [Span],
+  rounds: Rounds,
+  windows: [Window],
+  booked: [Int],
+  unavailable: [Int],
+) {
+  require is_good_plan(visits, windows, booked, unavailable)
+  require are_rounds(rounds, visits, windows, unavailable), are_overlaps(overlaps, visits, windows)
+  claim can_find_leeways(visits, overlaps, rounds)
+
+  prove every visit in visits { leeway_module.suits_all(visit.day, visit.members, windows) }
+}
+
+proof fn leeways_change_nothing_else(
+  renewed: [Visit],
+  after: [Visit],
+  before: [Visit],
+  from: Int,
+  to: Int,
+  overlaps: [Span],
+  windows: [Window],
+) {
+  require differ_only_in_leeways(renewed, after), are_same_visits(after, before, from, to)
+  require has_one_visit_a_day(after), are_overlaps(overlaps, after, windows)
+  claim are_same_visits(renewed, before, from, to)
+  claim has_one_visit_a_day(renewed) and are_overlaps(overlaps, renewed, windows)
+}
