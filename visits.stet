@@ -509,14 +509,6 @@ fn move_in_order(edit visits: List<Visit>, edit overlaps: List<Span>, from: Size
   to = visits.partition_point(other => other.day < day)
   visits.insert(to, visit)
   overlaps.insert(to, overlap)
-  prove every at, own in visits {
-    is_same_visit(own, (old visits)[position_before(at, from, to)], (old visits)[from].day, day)
-      and overlaps[at] == (old overlaps)[position_before(at, from, to)]
-  }
-
-  prove every at, was in old visits {
-    is_same_visit(visits[position_before(at, to, from)], was, (old visits)[from].day, day)
-  }
 }
 
 // A move frees one day and takes another, which can change the leeway of any added visit.
@@ -531,6 +523,8 @@ fn renew_leeways(edit visits: [Visit], overlaps: [Span], rounds: Rounds, taken_d
 
   for at, edit visit in visits {
     invariant differ_only_in_leeways(visits, old visits) and have_same_counts(visits, old visits)
+
+    // No leeway depends on another, so one that's been renewed stays right.
     invariant every windows: List<Window> {
       if are_overlaps(overlaps, old visits, windows) {
         every done in 0..at { has_exact_leeway(visits[done], windows, rounds, taken_days) }

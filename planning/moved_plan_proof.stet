@@ -16,19 +16,6 @@ spec fn is_real_move(
     and could_be_on(day, visit, visits, windows, unavailable)
 }
 
-// Where the visit at `at` was, before the one at `from` was taken out and put back at `to`.
-spec fn position_before(at: Int, from: Int, to: Int) -> Int {
-  if at == to {
-    from
-  } else if from <= at < to {
-    at + 1
-  } else if to < at <= from {
-    at - 1
-  } else {
-    at
-  }
-}
-
 spec fn differ_only_in_leeways(after: [Visit], before: [Visit]) -> Bool {
   after.size == before.size and every at in 0..after.size {
     after[at].day == before[at].day
@@ -98,9 +85,6 @@ proof fn move_keeps_rules(
   rounds_stay_right(
     rounds, before.rounds, visits, visit, day, before.visits, windows, booked, unavailable,
   )
-  taken_days_stay_right(
-    taken_days, before.taken_days, visits, visit, day, before.visits, windows, booked, unavailable,
-  )
   rounds_fit_overlaps(rounds, overlaps, visits, windows, unavailable)
   leeways_can_be_found(visits, overlaps, rounds, windows, booked, unavailable)
 }
@@ -114,8 +98,6 @@ proof fn item_days_follow(item: Size, after: [Visit], visit: Visit, day: Int, be
   } else {
     are_same_days(days_of(item, after), days_of(item, before))
   }
-
-  prove every was in before { was.day != visit.day or was == visit }
 }
 
 proof fn plan_stays_good(
@@ -133,10 +115,6 @@ proof fn plan_stays_good(
     has_one_visit_a_day(after)
   claim is_good_plan(after, windows, booked, unavailable)
 
-  prove every was in before { was.day != visit.day or was == visit }
-  prove not booked.has(day) and not booked.has(visit.day)
-  prove keeps_bookings(after, booked)
-  prove every own in after { suits_members(own, windows) and not unavailable.has(own.day) }
   prove every item, window in windows {
     if can_be_served(window, unavailable) { keeps_interval(days_of(item, after), window) }
   } by {
@@ -147,8 +125,6 @@ proof fn plan_stays_good(
         days_of(item, after),
         window,
       )
-    } else {
-      runs.more_days_keep_it(days_of(item, before), days_of(item, after), window)
     }
   }
 }
@@ -195,26 +171,6 @@ proof fn rounds_stay_right(
     prove is_ascending(days_of(item, after))
     same_members_sorted(round.days, days_of(item, after), (own, other) => own < other)
   }
-
-  prove every _, round in rounds { intervals.is_sound(round) }
-}
-
-proof fn taken_days_stay_right(
-  taken_days: [Int],
-  old_taken_days: [Int],
-  after: [Visit],
-  visit: Visit,
-  day: Int,
-  before: [Visit],
-  windows: [Window],
-  booked: [Int],
-  unavailable: [Int],
-) {
-  require is_real_move(visit, day, before, windows, booked, unavailable)
-  require are_same_visits(after, before, visit.day, day)
-  require are_taken_days(old_taken_days, before, unavailable),
-    is_moved(taken_days, old_taken_days, visit.day, day)
-  claim are_taken_days(taken_days, after, unavailable)
 }
 
 proof fn leeways_can_be_found(
