@@ -3,7 +3,8 @@
 A Stet package that chooses the fewest visits that fall inside every item's window of acceptable
 days. Give it the windows, the visits that are already booked and the days that are unavailable. It
 returns each visit's day, the items that it serves and how far it can slide, and names the items
-that can't be served. An item may also have a longest interval between its visits.
+that can't be served. An item may also have a longest interval between its visits, and a visit
+can be moved to any day that the plan allows.
 
 ## Using it
 
@@ -28,6 +29,14 @@ fn main() {
   }
 
   for unserved in plan.unserved { Console.print("can't serve: {names[unserved.item]}") }
+
+  // A customer asks for day 10 in place of day 12.
+  moved = plan.move(plan.visits[1], 10) catch refusal {
+    Console.print("{refusal}")
+    return
+  }
+
+  Console.print("after the move: {moved.visits.map(visit => visit.day)}")
 }
 ```
 
@@ -36,6 +45,7 @@ day 3 (3 to 3): boiler
 day 12 (8 to 12): lift, alarm
 day 19 (8 to 19): lift
 can't serve: fan
+after the move: [3, 10, 19]
 ```
 
 A day is any Int, and an item is known by its position in `windows`.
@@ -51,6 +61,7 @@ A day is any Int, and an item is known by its position in `windows`.
 | `plan.added_count()` | How many visits are left to book. |
 | `plan.can_move(visit, day)` | Whether the visit could be on that day and serve the same items, intervals included, if no other moves. It's false for a visit that isn't in `plan.visits`, such as one from an earlier plan that has since changed. |
 | `plan.can_move_all(days)` | Whether the visits could all move at once, each to the day at its position in `days`. Give one that stays its own day. |
+| `plan.move(visit, day)` | A new `Plan` that has the visit on that day. It fails with `MoveRefused { visit_day, asked_day }` if `can_move` says no. |
 
 **Intervals.** "At least every 91 days" is `Window { first: 0, last: 364, needs: 4, interval: 91 }`.
 Every run of 91 days inside the window then holds one of the item's visits, and unavailable days
@@ -66,10 +77,18 @@ window there. An interval below 1 leaves its item unserved, with no closure.
 
 **Leeway** is the `earliest` and `latest` day on which a visit could serve the same items and keep
 their intervals, with the other visits left where they are. A day between the two may be unavailable
-or have another visit, so ask `can_move`. Each added visit is as late as it can be, so its room to
-slide is all earlier. A booked visit has none.
+or have another visit, so ask `can_move`. In a new plan, each added visit is as late as it can be,
+so its room to slide is all earlier. A booked visit has none.
 
-**To move more than one visit, ask `can_move_all`.** Leeways can overlap. If a window from 1 to 9
+**Making a move** gives you a plan like any other, except that its visits need not be as late as
+they can be. Every other visit keeps its day, every visit keeps its members, and the moved one is
+still an added one. The plan that you started from stays as it was, so keep it to go back.
+
+Take the visit for your next question or move from the new plan. The visits are listed by day again,
+and a move can change any added visit's leeway. A `Visit` whose day or leeway is out of date is
+refused.
+
+**To move several visits at once, ask `can_move_all`.** Leeways can overlap. If a window from 1 to 9
 needs two visits, `can_move` allows each of them day 5, but moving both would leave the item one
 visit. So `plan.can_move_all([5, 5])` is false, and `plan.can_move_all([4, 5])` is true.
 
@@ -82,12 +101,13 @@ moves, the item has no visit from day 4 to day 8.
 the windows' widths or the intervals' lengths. A million windows take about a second, or five if
 they all have intervals. No limit is set on `needs`, or on the visits that a short interval calls
 for in a wide window, so check any that come from outside: an item that's given ten million visits
-takes about 1.7 GB.
+takes about 1.7 GB. A move copies the plan and works out every leeway again, which takes up to about
+as long as making the plan did.
 
 ## What's proved
 
 For every input, by the claims in visits.stet, whose terms are in rules.stet,
-planning/runs.stet and planning/closures.stet:
+planning/runs.stet, planning/closures.stet and planning/move_proof.stet. Of a new plan:
 
 - An item is named in `unserved` exactly when it has too few available days, an interval below 1, or
   as many unavailable days in a row as its interval. No choice of days could have served it, and it
@@ -103,6 +123,14 @@ planning/runs.stet and planning/closures.stet:
   visit has a member.
 - Each added visit is as late as it can be: by every date, any other choice of days that serves
   those items has added at least as many. No visit has room to slide later.
+- `plan` fails exactly when a booked day is unavailable, and names the earliest such day. Otherwise
+  it returns a plan, and never panics or loops forever, as long as memory lasts.
+
+Of every plan, whether it's new or comes from any number of moves:
+
+- The visits are listed by day, one to a day. None is on an unavailable day, and every booked one is
+  on its own day. Every served item has at least the visits that it needs inside its window, and is
+  never overdue there.
 - `can_move` allows each of the plan's visits its own day. It allows an added visit another day
   exactly when that day is available, has no visit, is inside every member's window and keeps every
   member's interval. The leeway's ends are the first and last of the days that it allows.
@@ -113,15 +141,19 @@ planning/runs.stet and planning/closures.stet:
 - After one move that `can_move` allows, or all of those that `can_move_all` does, every served item
   still has all its visits on different days inside its window, and is never overdue there. No visit
   is on an unavailable day, and no booked one has moved.
-- `plan` fails exactly when a booked day is unavailable, and names the earliest such day. Otherwise
-  it returns a plan, and never panics or loops forever, as long as memory lasts.
+- `move` fails exactly when `can_move` says no, and gives the visit's day and the day that was asked
+  for. Otherwise it returns a plan, and never panics or loops forever, as long as memory lasts.
+- That plan has the visit on the new day and every other on its old one. Each keeps its members, and
+  stays booked or added. The unserved entries are the same, and so is the number of added visits,
+  which is therefore still the fewest. A move to the visit's own day changes nothing.
 
 ### Where the proofs stop
 
-- A plan knows only the lists that it was made from, and asking about a move doesn't record it. So
-  give `can_move_all` every move since the plan was made. If a window, a booking or a closure
-  changes, make a new plan.
-- Nothing is promised if only some of the moves that `can_move_all` allowed are made.
+- A plan knows only the lists that it was made from, and the moves that `move` made on the way to
+  it. Asking about a move doesn't record it, so give `can_move_all` every move that the plan doesn't
+  have. If a window, a booking or a closure changes, make a new plan, which starts with no moves.
+- Nothing is promised if only some of the moves that `can_move_all` allowed are made. `move`
+  makes one at a time, so it may refuse a step of a set that `can_move_all` allows, such as a swap.
 - Moves are judged with each visit's members unchanged. One that's refused might do if items changed
   visits.
 - Nothing is proved about time or memory.
@@ -129,12 +161,12 @@ planning/runs.stet and planning/closures.stet:
 ## What's only tested
 
 - Speed. test/large.stet plans inputs of a million windows or days, with and without intervals,
-  checks the answers, asks about each visit's moves, and fails if planning one input or checking its
-  moves takes over 20 seconds.
-- `Window.has`, the failure's message and the demo's output, by examples.
+  checks the answers, asks about each visit's moves and makes one. It fails if one of those steps
+  takes over 20 seconds, or if the move takes 2 seconds more than twice as long as the plan did.
+- `Window.has`, the failures' messages and the demo's output, by examples.
 
 In case a claim is worded wrongly, the tests also compare thousands of plans on a calendar of 8 days
 with a search through every set of days, and hundreds on one of 200 days with a planner that walks
-it a day at a time. Both run with and without intervals.
+it a day at a time. Both run with and without intervals, and go on through a chain of moves.
 
 No rule depends on a check at run time.
