@@ -106,23 +106,27 @@ as long as making the plan did.
 
 ## What's proved
 
-For every input, by the claims in visits.stet, whose terms are in rules.stet,
-planning/runs.stet, planning/closures.stet and planning/move_proof.stet. Of a new plan:
+These hold for every input. The claims are in visits.stet, and their terms are in rules.stet,
+planning/runs.stet, planning/closures.stet and planning/move_proof.stet.
 
-- An item is named in `unserved` exactly when it has too few available days, an interval below 1, or
-  as many unavailable days in a row as its interval. No choice of days could have served it, and it
-  gets no visits. Its entry has the count and the closure that are described above.
+Of a new plan:
+
+- An item is named in `unserved` exactly when its window has too few available days, its window has
+  as many unavailable days in a row as its interval, or its interval is below 1. No choice of days
+  could have served it, and it gets no visits. Its entry has the right `available_days` and
+  `closure`.
 - Every other item gets at least the visits that it needs, on different days inside its window, and
   is never overdue there.
-- An item with no interval gets exactly the visits that it needs. It takes booked ones first, and of
-  each kind the latest. One with an interval joins the latest visit by each due day, and takes just
-  as many more as it needs, in that same order.
+- An item with no interval gets exactly the visits that it needs. It takes booked ones before added
+  ones, and later ones before earlier ones.
+- An item with an interval joins the latest visit on or before each day that it's due. If it still
+  needs more, it takes just that many, choosing as an item with no interval does.
 - No visit is on an unavailable day.
 - Every booked visit is in the plan, on its own day.
-- No choice of days serves those items, intervals included, with fewer added visits, and every added
-  visit has a member.
-- Each added visit is as late as it can be: by every date, any other choice of days that serves
-  those items has added at least as many. No visit has room to slide later.
+- No choice of days serves the same items, intervals included, with fewer added visits. Every added
+  visit serves at least one item.
+- Each added visit is as late as it can be. No choice of days that serves the same items has a later
+  first added visit, or a later second, and so on. No visit has room to slide later.
 - `plan` fails exactly when a booked day is unavailable, and names the earliest such day. Otherwise
   it returns a plan, and never panics or loops forever, as long as memory lasts.
 
@@ -131,10 +135,12 @@ Of every plan, whether it's new or comes from any number of moves:
 - The visits are listed by day, one to a day. None is on an unavailable day, and every booked one is
   on its own day. Every served item has at least the visits that it needs inside its window, and is
   never overdue there.
-- `can_move` allows each of the plan's visits its own day. It allows an added visit another day
-  exactly when that day is available, has no visit, is inside every member's window and keeps every
-  member's interval. The leeway's ends are the first and last of the days that it allows.
-- `can_move` allows no day to a `Visit` that isn't equal to one of the plan's.
+- `can_move` lets any of the plan's visits stay on its own day, and never lets a booked one leave
+  it. An added visit may go to another day exactly when that day is available, has no visit, is
+  inside every member's window and keeps every member's interval.
+- A visit's leeway runs from the first to the last day that `can_move` allows it.
+- `can_move` refuses a `Visit` that isn't equal to one of the plan's, even if only its leeway
+  differs.
 - `can_move_all` is true exactly when each visit has a day, no two have the same, no booked visit
   moves, none is on an unavailable day, each is inside its members' windows, and every served item's
   interval is kept.
@@ -143,15 +149,16 @@ Of every plan, whether it's new or comes from any number of moves:
   is on an unavailable day, and no booked one has moved.
 - `move` fails exactly when `can_move` says no, and gives the visit's day and the day that was asked
   for. Otherwise it returns a plan, and never panics or loops forever, as long as memory lasts.
-- That plan has the visit on the new day and every other on its old one. Each keeps its members, and
-  stays booked or added. The unserved entries are the same, and so is the number of added visits,
-  which is therefore still the fewest. A move to the visit's own day changes nothing.
+- After `move`, the visit is on the new day and every other is on its old one. Each keeps its
+  members, and stays booked or added. The unserved entries are the same, and so is the number of
+  added visits, which is therefore still the fewest. A move to the visit's own day changes nothing.
 
 ### Where the proofs stop
 
-- A plan knows only the lists that it was made from, and the moves that `move` made on the way to
-  it. Asking about a move doesn't record it, so give `can_move_all` every move that the plan doesn't
-  have. If a window, a booking or a closure changes, make a new plan, which starts with no moves.
+- If a window, a booking or a closure changes, you have to make a new plan. It has none of your
+  moves, and may put visits and items on other days than you've promised.
+- Only `move` records a move. If you've agreed to others, include them each time that you ask
+  `can_move_all`.
 - Nothing is promised if only some of the moves that `can_move_all` allowed are made. `move`
   makes one at a time, so it may refuse a step of a set that `can_move_all` allows, such as a swap.
 - Moves are judged with each visit's members unchanged. One that's refused might do if items changed
