@@ -41,3 +41,45 @@ README.md names each of these, so none is counted as a bug. The likeliest to hur
    move alone. Should there be a way to make several moves at once?
 
 The open question in NOTES.md behaves as it's described there: the item stays in all three visits.
+
+## 2027-01-08, second review, at 5fd1ebc
+
+**One bug found.** The plans and moves themselves were all right.
+
+### Bugs
+1. **A program that adds the package can't be released, even the README's example.**
+   - **Input.** In an empty folder outside this repository, run `stet new . tool` and
+     `stet add PATH/TO/THIS/FOLDER local/visits`. Delete the starter's src/main.tests,
+     src/rules.stet and test/, and put the example from README.md in src/main.stet. Run
+     `stet release --fresh`, which takes about a minute.
+   - **Right answer.** It releases out/main. SPEC.md asks for "a package that other programs
+     import", README.md says to add it this way, and a release is how a Stet program ships. The same
+     steps pass at 96f9876, just before the ticket for moves, with that commit's example.
+   - **What it did.** It exits with 1 and builds nothing: "release: FAILED: 5 claims aren't proved".
+     All five are in the package, under deps/local.visits/planning/: choosing.stet:64,
+     interval_proof.stet:233, move_proof.stet:63, move_proof.stet:212 and moved_plan_proof.stet:116.
+     The program's own `stet prove` exits with 3, for the same five.
+   - **It also breaks programs that never make a move.** The example from 96f9876, which calls only
+     `plan`, fails on the first four once it has today's package.
+   - **No way round it was found.** It still fails with `--thorough`, after `stet prove deps`, and
+     with this repository's proofs/ copied into the program.
+   - **These all pass, so they don't show it:** `stet release` in this repository, a release of the
+     demo, and the importing program's `stet run`, `stet build` and `stet prove deps`.
+
+### What was tried
+The first review searched small calendars in full, and timed large inputs. This one tried shipping
+a program that uses the package, and checked every answer at the sizes in between.
+
+- 200 random plans of 17 to 9,000 windows, with up to 2,284 visits, in an optimized and a
+  development build. 118 were on calendars of up to 1,500 days, against a solver of difference
+  constraints, which shares no method with the planner. 82 had days scattered over 16 to 64 bits,
+  against a planner in Python's unbounded integers. Every day, member, leeway and unserved entry
+  agreed, as did 2,225 moves, 2,646 refusals and 1,504 answers of `can_move_all`.
+- 18 more large inputs, among them orders that are hard to sort, days that differ only in their high
+  bits, 2,000 different intervals in one window, and 100,000 machines over ten years. The slowest
+  plan took 7 s, for a million scattered windows with intervals. No move took longer than its plan.
+- 300,000 tries at a move, each in the plan that the last one gave, took no more memory than 1,000.
+- 32 tasks that each made moves from one shared plan got the same answers as they did in turn, and
+  the shared plan stayed as it was.
+
+The four known gaps above still stand, and no new one was found.
