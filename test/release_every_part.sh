@@ -1,0 +1,26 @@
+#!/bin/sh
+# A program that calls every function, and reads each kind of failure, can be released.
+test/support/expect_release.sh "true true false
+[6, 20], 2 to book
+20 to 21: the visit on day 20 can't move to day 21
+4: a visit is booked on day 4, which is unavailable" <<'END'
+import local/visits { BookedOnUnavailableDay, MoveRefused, Window }
+
+fn main() {
+  windows = [Window { first: 1, last: 10 }, Window { first: 15, last: 20, interval: 6 }]
+  plan = visits.plan(windows)
+  visit = plan.visits[0]
+  Console.print("{windows[0].has(6)} {plan.can_move(visit, 6)} {plan.can_move_all([6, 6])}")
+
+  moved = plan.move(visit, 6)
+  Console.print("{moved.visits.map(own => own.day)}, {moved.added_count()} to book")
+
+  _ = moved.move(moved.visits[1], 21) catch MoveRefused(refusal) {
+    Console.print("{refusal.visit_day} to {refusal.asked_day}: {refusal}")
+  }
+
+  _ = visits.plan(windows, booked: [4], unavailable: [4]) catch BookedOnUnavailableDay(clash) {
+    Console.print("{clash.day}: {clash}")
+  }
+}
+END
