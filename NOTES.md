@@ -24,6 +24,7 @@
 10. Making a move changes no other visit's day, no visit's members and no unserved entry. The plan
     that it was made in stays as it was.
 11. All these rules hold of a plan after any number of moves, too.
+12. A separate program that adds the package and uses any part of it can be released.
 
 ## Other rules that a user would notice
 - A booking on an unavailable day refuses the call even if the day is in no item's window, and the

@@ -23,6 +23,9 @@ import ./planning/runs { keeps_interval }
 import ./planning/window as window_module { Share, Span }
 
 part rules
+
+// A proof's lists and numbers have no limits, so a lemma that relies on one has to `require` it.
+// Otherwise it may be proved here, and not in a program that adds the package.
 part planning/plan_proof
 part planning/interval_proof
 part planning/move_proof

@@ -60,6 +60,7 @@ proof fn kept_items_are_served(
   booked_days: [Int],
   added_days: [Int],
 ) {
+  require windows.size <= Size.max_items()
   require are_kept_items(items, windows, unavailable),
     would_do(added_days, windows, booked, unavailable)
   require is_ascending(booked_days), are_same_days(booked_days, booked)
@@ -181,6 +182,7 @@ proof fn rounds_join_when_due(
   booked_days: [Int],
   added_days: [Int],
 ) {
+  require windows.size <= Size.max_items()
   require are_rounds(rounds, visits, windows, unavailable), has_one_visit_a_day(visits)
   require every _, round in rounds {
     joining.are_right_days(round.days, round.window, booked_days, added_days)
@@ -215,6 +217,7 @@ proof fn plan_is_good(
   booked: [Int],
   unavailable: [Int],
 ) {
+  require windows.size <= Size.max_items()
   require are_rounds(rounds, visits, windows, unavailable),
     has_one_visit_a_day(visits),
     keeps_bookings(visits, booked)

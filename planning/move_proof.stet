@@ -37,6 +37,7 @@ proof fn leeway_is_right(
   rounds: Rounds,
   taken_days: [Int],
 ) {
+  require windows.size <= Size.max_items()
   require is_good_plan(visits, windows, booked, unavailable),
     are_rounds(rounds, visits, windows, unavailable)
   require visits.has(visit), has_exact_leeway(visit, windows, rounds, taken_days)
@@ -56,6 +57,7 @@ proof fn one_move_is_a_joint_move(
   booked: [Int],
   unavailable: [Int],
 ) {
+  require windows.size <= Size.max_items()
   require is_good_plan(visits, windows, booked, unavailable), 0 <= at < visits.size
   require could_be_on(day, visits[at], visits, windows, unavailable)
 
@@ -180,6 +182,8 @@ proof fn checks_are_right(
   overlaps: [Span],
   rounds: Rounds,
 ) {
+  require windows.size <= Size.max_items()
+  require every day in days { Int.min_value() <= day <= Int.max_value() }
   require is_good_plan(visits, windows, booked, unavailable),
     are_same_days(closed_days, unavailable)
   require are_rounds(rounds, visits, windows, unavailable), are_overlaps(overlaps, visits, windows)
@@ -207,6 +211,7 @@ proof fn distinct_moves_are_harmless(
   booked: [Int],
   unavailable: [Int],
 ) {
+  require windows.size <= Size.max_items()
   require is_good_plan(visits, windows, booked, unavailable)
   require could_all_be_on(days, visits, windows, unavailable)
   claim is_harmless_move(days, visits, windows, booked, unavailable)

@@ -109,6 +109,7 @@ proof fn plan_stays_good(
   booked: [Int],
   unavailable: [Int],
 ) {
+  require windows.size <= Size.max_items()
   require is_real_move(visit, day, before, windows, booked, unavailable)
   require are_same_visits(after, before, visit.day, day),
     have_same_counts(after, before),
@@ -140,6 +141,7 @@ proof fn rounds_stay_right(
   booked: [Int],
   unavailable: [Int],
 ) {
+  require windows.size <= Size.max_items()
   require has_one_visit_a_day(before),
     before.has(visit),
     are_same_visits(after, before, visit.day, day)
@@ -181,6 +183,7 @@ proof fn leeways_can_be_found(
   booked: [Int],
   unavailable: [Int],
 ) {
+  require windows.size <= Size.max_items()
   require is_good_plan(visits, windows, booked, unavailable)
   require are_rounds(rounds, visits, windows, unavailable), are_overlaps(overlaps, visits, windows)
   claim can_find_leeways(visits, overlaps, rounds)

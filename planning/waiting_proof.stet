@@ -8,8 +8,9 @@ proof fn cannot_wait(
   windows: [Window],
   booked: [Int],
   unavailable: [Int],
-  added_days: List<Int>,
+  added_days: [Int],
 ) {
+  require windows.size <= Size.max_items(), added_days.size <= Size.max_items()
   require is_good_plan(visits, windows, booked, unavailable), 0 <= at < visits.size
   require is_ascending(added_days),
     every day in added_days { not booked.has(day) and not unavailable.has(day) }
@@ -71,6 +72,7 @@ proof fn moved_days_would_do(
   booked: [Int],
   unavailable: [Int],
 ) {
+  require windows.size <= Size.max_items()
   require is_harmless_move(days, visits, windows, booked, unavailable)
   require is_ascending(extra),
     every day in extra { not booked.has(day) and not unavailable.has(day) }

@@ -1,7 +1,8 @@
 #!/bin/sh
 # A program whose own claims rest on the package's can be released. It needs more of the package's
 # proofs than one that only calls it does.
-test/support/expect_release.sh "[4]" <<'END'
+test/support/expect_release.sh "true
+[4]" <<'END'
 must only panic explicitly
 
 import local/visits { Plan, Visit, Window }
@@ -42,6 +43,9 @@ fn moved(plan: Plan, visit: Visit, day: Int) -> Plan {
 
 fn main() {
   plan = planned([Window { first: 1, last: 10 }], [], [])
+
+  // Stet won't prove a claim about `can_move_all` for a program that never calls it.
+  Console.print("{plan.can_move_all([4])}")
   for visit in plan.visits { Console.print("{moved(plan, visit, 4).visits.map(own => own.day)}") }
 }
 END
