@@ -1,7 +1,7 @@
 #!/bin/sh
 # A program whose own claims rest on the package's can be released. It needs more of the package's
 # proofs than one that only calls it does.
-test/support/expect_release.sh "true
+sh test/support/expect_release.sh "true
 [4]" <<'END'
 must only panic explicitly
 

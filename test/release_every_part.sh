@@ -1,6 +1,6 @@
 #!/bin/sh
 # A program that calls every function, and reads each kind of failure, can be released.
-test/support/expect_release.sh "true true false
+sh test/support/expect_release.sh "true true false
 [6, 20], 2 to book
 20 to 21: the visit on day 20 can't move to day 21
 4: a visit is booked on day 4, which is unavailable" <<'END'

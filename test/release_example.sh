@@ -4,4 +4,4 @@ set -eu
 
 readme_block() { sed -n '/^```'"$1"'$/,/^```$/p' README.md | sed '1d;$d'; }
 
-readme_block stet | test/support/expect_release.sh "$(readme_block text)"
+readme_block stet | sh test/support/expect_release.sh "$(readme_block text)"

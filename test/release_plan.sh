@@ -1,6 +1,6 @@
 #!/bin/sh
 # A program that only makes a plan can be released.
-test/support/expect_release.sh "10
+sh test/support/expect_release.sh "10
 20" <<'END'
 import local/visits { Window }
 
