@@ -20,6 +20,14 @@ pub spec fn can_be_served(window: Window, unavailable: [Int]) -> Bool {
     and runs.can_keep_interval(window, unavailable)
 }
 
+// Whether the item could be served, but calls for more visits than any one item may.
+pub spec fn is_too_large(window: Window, unavailable: [Int]) -> Bool {
+  day_count = max(window.last - window.first + 1, 0)
+  can_be_served(window, unavailable)
+    and (window.needs > 10_000_000
+      or (window.interval is some(interval) and day_count / interval > 10_000_000))
+}
+
 // Whether visits on these days would serve the item, whatever the planner thinks.
 pub spec fn would_serve(days: [Int], window: Window, unavailable: [Int]) -> Bool {
   (every day in days { not unavailable.has(day) })

@@ -99,8 +99,16 @@ MoveRefused is Shown {
 pub fn plan(windows: [Window], booked: [Int] = [], unavailable: [Int] = []) -> Plan
     fails BookedOnUnavailableDay {
   claim terminates
-  claim fails == any day in booked { unavailable.has(day) }
+  claim fails
+    == ((any day in booked { unavailable.has(day) })
+      or any window in windows { is_too_large(window, unavailable) })
   claim if fails BookedOnUnavailableDay(clash) { is_earliest_clash(clash.day, booked, unavailable) }
+
+  // No item is given visits without end. Other visits can bring its due days forward, but it never
+  // has more than two for each whole interval in its window, and one more.
+  claim if succeeds {
+    every item in 0..windows.size { visits_received(result.visits, item) <= 20_000_001 }
+  }
 
   // So the claims on a Plan and its methods are about the caller's own lists.
   claim if succeeds {
