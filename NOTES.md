@@ -1,6 +1,11 @@
 # Notes
 
 ## Open questions about the spec
+- **Is it enough that a program which names `plan`'s failure may need an edit?** One that prints it
+  with `"{e}"`, or passes it on, works as written. But `ItemTooLarge` is a type of its own, so a
+  function that says `fails BookedOnUnavailableDay` has to add it, and a `catch e` that reads `e.day`
+  or calls `e.text()` has to name the type. The compiler points out each. The alternative is to
+  report it as a `BookedOnUnavailableDay`, which would send those programs after the wrong fault.
 - **Should an item leave a visit that a move has made spare for it?** An item with an interval may
   have visits on days 5, 12 and 22, and need only two of them once the last moves to day 14. A move
   keeps every visit's members, so it stays in all three. That costs no extra call-out, since rule 3
@@ -25,10 +30,14 @@
     that it was made in stays as it was.
 11. All these rules hold of a plan after any number of moves, too.
 12. A separate program that adds the package and uses any part of it can be released.
+13. Planning fails exactly when a booked day is unavailable, or an item that could be served is too
+    large.
 
 ## Other rules that a user would notice
 - A booking on an unavailable day refuses the call even if the day is in no item's window, and the
   failure names the earliest such day.
+- An item is too large by its own window, needs and interval, even if booked visits would give it
+  some or all of its visits.
 - An item that can't be fully served gets no visits, not even a booked one, and none is added for
   it.
 - An item's visits may be on consecutive days.

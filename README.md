@@ -55,7 +55,7 @@ A day is any Int, and an item is known by its position in `windows`.
 | Name | What it is |
 |-|-|
 | `Window { first, last, needs, interval }` | The days on which an item may be served, both ends included, how many visits it needs, which is 1 by default, and its longest interval in days, if it has one. |
-| `plan(windows, booked, unavailable)` | Makes a `Plan`. The last two lists are optional and may be in any order, and a repeated day counts once. It fails with `BookedOnUnavailableDay { day }` if a day is in both. |
+| `plan(windows, booked, unavailable)` | Makes a `Plan`. The last two lists are optional and may be in any order, and a repeated day counts once. It fails with `BookedOnUnavailableDay { day }` if a day is in both, or else with `ItemTooLarge { item }` if an item calls for more than 10,000,000 visits. |
 | `plan.visits` | All the visits, booked and added, by day. Each has `day`, `is_booked`, `members` and `leeway`. |
 | `plan.unserved` | Each `item` whose window has too few available days, or whose interval can't be kept, with its `available_days` and any `closure`. The count stops at 2^56, and any days beyond that are in `more_available_days`. |
 | `plan.added_count()` | How many visits are left to book. |
@@ -97,12 +97,20 @@ that another is leaving, pass another, or go outside its own leeway. Give that w
 5, and its visits are on days 5 and 9. They may move together to 3 and 8, but if only the first
 moves, the item has no visit from day 4 to day 8.
 
+**The limit.** An item that could be served is too large if it needs more than 10,000,000 visits, or
+if its window's days, divided by its interval and rounded down, are more than 10,000,000. `plan` then
+fails before it works out any visits, and names the first such item. So for "every 91 days until
+further notice", end the window where you'll plan again. An item that can't be served is just
+unserved, whatever its size.
+
+The limit is for each item, and not for their total, so many large items can still fill memory. An
+item that's within it may also get up to twice as many visits, if closures or other visits bring its
+due days forward.
+
 **Size.** Time and memory grow with the lists and with the visits that items are given, and not with
 the windows' widths or the intervals' lengths. A million windows take about a second, or five if
-they all have intervals. No limit is set on `needs`, or on the visits that a short interval calls
-for in a wide window, so check any that come from outside: an item that's given ten million visits
-takes about 1.7 GB. A move copies the plan and works out every leeway again, which takes up to about
-as long as making the plan did.
+they all have intervals. An item that's given ten million visits takes about 1.7 GB. A move copies
+the plan and works out every leeway again, which takes up to about as long as making the plan did.
 
 ## What's proved
 
@@ -127,8 +135,10 @@ Of a new plan:
   visit serves at least one item.
 - Each added visit is as late as it can be. No choice of days that serves the same items has a later
   first added visit, or a later second, and so on. No visit has room to slide later.
-- `plan` fails exactly when a booked day is unavailable, and names the earliest such day. Otherwise
-  it returns a plan, and never panics or loops forever, as long as memory lasts.
+- `plan` fails exactly when a booked day is unavailable, or an item that could be served is too
+  large. It names the earliest such day, or if there's none, the first such item. Otherwise it
+  returns a plan, and never panics or loops forever, as long as memory lasts.
+- No item gets more than 20,000,001 visits.
 
 Of every plan, whether it's new or comes from any number of moves:
 
@@ -170,6 +180,7 @@ Of every plan, whether it's new or comes from any number of moves:
 - Speed. test/large.stet plans inputs of a million windows or days, with and without intervals,
   checks the answers, asks about each visit's moves and makes one. It fails if one of those steps
   takes over 20 seconds, or if the move takes 2 seconds more than twice as long as the plan did.
+  It also plans an item that's just within the limit, and sees that one beyond it fails at once.
 - `Window.has`, the failures' messages and the demo's output, by examples.
 
 In case a claim is worded wrongly, the tests also compare thousands of plans on a calendar of 8 days

@@ -28,6 +28,12 @@ pub spec fn is_too_large(window: Window, unavailable: [Int]) -> Bool {
       or (window.interval is some(interval) and day_count / interval > 10_000_000))
 }
 
+pub spec fn is_first_too_large(item: Size, windows: [Window], unavailable: [Int]) -> Bool {
+  item < windows.size
+    and is_too_large(windows[item], unavailable)
+    and every earlier in 0..item { not is_too_large(windows[earlier], unavailable) }
+}
+
 // Whether visits on these days would serve the item, whatever the planner thinks.
 pub spec fn would_serve(days: [Int], window: Window, unavailable: [Int]) -> Bool {
   (every day in days { not unavailable.has(day) })

@@ -28,6 +28,7 @@ part rules
 // Otherwise it may be proved here, and not in a program that adds the package.
 part planning/plan_proof
 part planning/interval_proof
+part planning/limit_proof
 part planning/move_proof
 part planning/moved_plan_proof
 part planning/waiting_proof
@@ -35,6 +36,7 @@ part planning/waiting_proof
 pub type Window = window_module.Window
 pub type Leeway = leeway_module.Leeway
 pub type Unserved = needs_module.Unserved
+pub type ItemTooLarge = needs_module.ItemTooLarge
 pub type Closure = closures.Closure
 
 // `members` has the items that the visit serves, in ascending order. Only a booked visit can have
@@ -97,12 +99,16 @@ MoveRefused is Shown {
 // Adds as few visits as possible to the booked ones, each as late as it can be. The lists may be in
 // any order, and a day that's repeated counts once.
 pub fn plan(windows: [Window], booked: [Int] = [], unavailable: [Int] = []) -> Plan
-    fails BookedOnUnavailableDay {
+    fails BookedOnUnavailableDay | ItemTooLarge {
   claim terminates
   claim fails
     == ((any day in booked { unavailable.has(day) })
       or any window in windows { is_too_large(window, unavailable) })
   claim if fails BookedOnUnavailableDay(clash) { is_earliest_clash(clash.day, booked, unavailable) }
+  claim if fails ItemTooLarge(large) {
+    is_first_too_large(large.item, windows, unavailable)
+      and every day in booked { not unavailable.has(day) }
+  }
 
   // No item is given visits without end. Other visits can bring its due days forward, but it never
   // has more than two for each whole interval in its window, and one more.
@@ -257,6 +263,10 @@ pub fn plan(windows: [Window], booked: [Int] = [], unavailable: [Int] = []) -> P
     closed_days_agree(window, closed_days, unavailable)
   }
 
+  prove every window in windows {
+    needs_module.is_refused(window, closed_days) == is_too_large(window, unavailable)
+  }
+
   needs = needs_module.divide(windows, booked_days, closed_days)
   proof unserved_are_named(needs.unserved, windows, closed_days, unavailable)
   blocked_days = day_list.union(booked_days, closed_days)
@@ -317,6 +327,10 @@ pub fn plan(windows: [Window], booked: [Int] = [], unavailable: [Int] = []) -> P
 
   proof rounds_join_when_due(rounds, visits, windows, unavailable, booked_days, added_days)
   proof plan_is_good(rounds, visits, windows, booked, unavailable)
+  prove every item, window in windows { visits_received(visits, item) <= 20_000_001 } by {
+    visits_are_bounded(visits, item, window, unavailable)
+  }
+
   prove are_taken_days(taken_days, visits, unavailable)
 
   prove every visit in visits {

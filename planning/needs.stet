@@ -5,6 +5,16 @@ import ./day_list
 import ./runs { can_keep_interval }
 import ./window { Share, Window }
 
+// The most visits that one item may call for. The total has no limit.
+const max_visits = 10_000_000
+
+// The item could be served, but it needs too many visits, or its window holds too many intervals.
+pub data ItemTooLarge { item: Size }
+
+pub ItemTooLarge is Shown {
+  fn text(self) -> Text { "item {@item} calls for more than {max_visits} visits" }
+}
+
 // An item whose window has fewer available days than the visits that it needs, or whose interval
 // can't be kept.
 pub data Unserved {
@@ -29,15 +39,34 @@ pub data Needs {
 }
 
 // An item uses booked visits first, since they're paid for and have no leeway to lose.
-pub fn divide(windows: [Window], booked_days: [Int], closed_days: [Int]) -> Needs {
+pub fn divide(windows: [Window], booked_days: [Int], closed_days: [Int]) -> Needs
+    fails ItemTooLarge {
   proved require is_ascending(booked_days), is_ascending(closed_days)
-  claim result.booked.size == windows.size and result.added.size == windows.size
-  claim every item, window in windows {
-    is_divided(window, result.booked[item], result.added[item], booked_days, closed_days)
+  claim if fails ItemTooLarge(large) {
+    large.item < windows.size
+      and is_refused(windows[large.item], closed_days)
+      and every item in 0..large.item { not is_refused(windows[item], closed_days) }
   }
 
-  claim lists_unserved(result.unserved, windows, closed_days, windows.size)
-  claim lists_intervals(result.with_intervals, windows, closed_days, windows.size)
+  claim if succeeds {
+    every window in windows { not is_refused(window, closed_days) }
+  }
+
+  claim if succeeds {
+    result.booked.size == windows.size
+      and result.added.size == windows.size
+      and every item, window in windows {
+        is_divided(window, result.booked[item], result.added[item], booked_days, closed_days)
+      }
+  }
+
+  claim if succeeds {
+    lists_unserved(result.unserved, windows, closed_days, windows.size)
+  }
+
+  claim if succeeds {
+    lists_intervals(result.with_intervals, windows, closed_days, windows.size)
+  }
 
   has_intervals = windows.any(window => window.interval is not none)
   closure_starts = if has_intervals { closures.starts_by_length(closed_days) } else { [] }
@@ -50,6 +79,8 @@ pub fn divide(windows: [Window], booked_days: [Int], closed_days: [Int]) -> Need
     }
 
     entry = unserved_entry(item, window, closed_days, closure_starts)
+    if entry is none and is_over_limit(window) { fail ItemTooLarge { item } }
+
     total = if entry is none { window.needs } else { 0 }
     if entry is some(unserved) {
       needs.unserved.push(unserved)
@@ -63,6 +94,13 @@ pub fn divide(windows: [Window], booked_days: [Int], closed_days: [Int]) -> Need
   }
 
   needs
+}
+
+// The widest window has 2^64 days, so they're counted in an i128.
+fn is_over_limit(window: Window) -> Bool {
+  if window.needs > max_visits { return true }
+  interval = window.interval else return false
+  i128(window.last) - window.first + 1 >= i128(interval) * (max_visits + 1)
 }
 
 // Returns none if the item can be served.
@@ -96,6 +134,10 @@ fn unserved_entry(
 pub spec fn is_servable(window: Window, closed_days: [Int]) -> Bool {
   free_within(closed_days, window.first, window.last) >= window.needs
     and can_keep_interval(window, closed_days)
+}
+
+pub spec fn is_refused(window: Window, closed_days: [Int]) -> Bool {
+  is_servable(window, closed_days) and is_over_limit(window)
 }
 
 pub spec fn describes(entry: Unserved, window: Window, closed_days: [Int]) -> Bool {

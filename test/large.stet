@@ -1,7 +1,7 @@
 // Plans inputs of a million windows or days, in the shapes that would make a simpler planner take
 // quadratic time, makes a move in each plan, and checks each answer and how long it took.
 import random
-import visits { Closure, Plan, Window }
+import visits { Closure, ItemTooLarge, Plan, Window }
 
 const size = 1_000_000
 
@@ -114,6 +114,30 @@ fn find_late_closure(weekends: [Int]) {
   if plan.unserved.count(entry => entry.closure == closure) != size { panic("a closure is wrong") }
 }
 
+// One more day would make it too large. It has ten times the others' visits, so it isn't timed.
+fn plan_largest_item() {
+  plan = visits.plan([Window { first: 1, last: 100_000_009, interval: 10 }])
+  expect_added(plan.added_count(), 10_000_000)
+  for at, visit in plan.visits {
+    if visit.day != (at + 1) * 10 or visit.members != [0] { panic("visit {at} is wrong") }
+  }
+}
+
+// The item that's too large comes after others that would fill memory between them.
+fn find_late_item_too_large() {
+  var windows = List.filled(size, Window { first: 1, last: 10_000_000, interval: 1 })
+  windows.push(Window { first: 0, last: Int.max_value(), interval: 91 })
+
+  start = Clock.monotonic()
+  _ = visits.plan(windows) catch ItemTooLarge(large) {
+    expect_in_time("{large}", Clock.monotonic() - start)
+    if large.item != size { panic("the wrong item is too large") }
+    return
+  }
+
+  panic("no item is too large")
+}
+
 fn main() {
   var rng = random.new(1)
   scattered = List.filled_by(size, _ => {
@@ -169,4 +193,6 @@ fn main() {
 
   expect_added(run("the widest windows", wide), 3)
   find_late_closure(weekends)
+  plan_largest_item()
+  find_late_item_too_large()
 }

@@ -3,8 +3,9 @@
 sh test/support/expect_release.sh "true true false
 [6, 20], 2 to book
 20 to 21: the visit on day 20 can't move to day 21
-4: a visit is booked on day 4, which is unavailable" <<'END'
-import local/visits { BookedOnUnavailableDay, MoveRefused, Window }
+4: a visit is booked on day 4, which is unavailable
+0: item 0 calls for more than 10000000 visits" <<'END'
+import local/visits { BookedOnUnavailableDay, ItemTooLarge, MoveRefused, Window }
 
 fn main() {
   windows = [Window { first: 1, last: 10 }, Window { first: 15, last: 20, interval: 6 }]
@@ -22,5 +23,8 @@ fn main() {
   _ = visits.plan(windows, booked: [4], unavailable: [4]) catch BookedOnUnavailableDay(clash) {
     Console.print("{clash.day}: {clash}")
   }
+
+  endless = Window { first: 0, last: Int.max_value(), interval: 91 }
+  _ = visits.plan([endless]) catch ItemTooLarge(large) { Console.print("{large.item}: {large}") }
 }
 END

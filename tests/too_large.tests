@@ -1,4 +1,4 @@
-import visits { Closure, Unserved, Window }
+import visits { Closure, ItemTooLarge, Unserved, Window }
 
 const endless = Window { first: 0, last: Int.max_value(), interval: 91 }
 
@@ -13,6 +13,7 @@ test "planning fails at the first item that calls for too many visits" {
   expect outcome([Window { first: 1, last: 10 }, endless, needy])
     == "item 1 calls for more than 10000000 visits"
   expect outcome([needy]) == "item 0 calls for more than 10000000 visits"
+  expect visits.plan([Window { first: 1, last: 10 }, needy]) fails ItemTooLarge { item: 1 }
 }
 
 test "the widest window is too large for the shortest interval" {
@@ -23,6 +24,31 @@ test "the widest window is too large for the shortest interval" {
 test "one interval over the limit is too large" {
   expect outcome([Window { first: 1, last: 100_000_010, interval: 10 }])
     == "item 0 calls for more than 10000000 visits"
+}
+
+// In these, `endless` is named if the item before it passes, which saves planning its visits.
+test "an item may need as many visits as the limit, and no more" {
+  (needs, named) = each((10_000_000, 1), (10_000_001, 0))
+  window = Window { first: 1, last: 30_000_000, needs, interval: each(none, 50) }
+  expect visits.plan([window, endless]) fails ItemTooLarge { item: named }
+}
+
+test "a window may hold as many whole intervals as the limit, and its closed days count" {
+  first = each(Int.min_value(), -5, 1)
+  interval = each(2, 10, 900_000_000_000)
+  (spare_days, named) = each((0, 1), (interval - 1, 1), (interval, 0))
+  window = Window { first, last: first + interval * 10_000_000 + spare_days - 1, interval }
+  expect visits.plan([window, endless], unavailable: [first]) fails ItemTooLarge { item: named }
+}
+
+test "an unserved item is passed over, however large" {
+  unserved = Window { ..endless, interval: each(-1, 0, 1) }
+  expect visits.plan([unserved, endless], unavailable: [5]) fails ItemTooLarge { item: 1 }
+}
+
+test "an item is too large even if bookings would give it some of its visits" {
+  window = Window { first: 1, last: 30_000_000, needs: 10_000_001 }
+  expect visits.plan([window], booked: [1, 2]) fails ItemTooLarge { item: 0 }
 }
 
 test "an item that can't be served is named as unserved, whatever its size" {
