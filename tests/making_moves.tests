@@ -1,4 +1,4 @@
-import visits { MoveRefused, Plan, Unserved, Window }
+import visits { MoveRefused, Plan, Unserved, Visit, Window }
 
 fn window(first: Int, last: Int, needs: Size = 1) -> Window { Window { first, last, needs } }
 
@@ -92,6 +92,32 @@ test "a visit that a move has outdated is refused, even its own day" {
 
   // This one is still on day 9, but its leeway no longer starts on day 1.
   expect moved.move(plan.visits[1], 5) fails MoveRefused { visit_day: 9, asked_day: 5 }
+}
+
+// What a program that prints the refusal would show.
+fn answer(plan: Plan, visit: Visit, day: Int) -> Text {
+  moved = plan.move(visit, day) catch refusal { return "{refusal}" }
+  "{moved.visits.map(own => own.day)}"
+}
+
+test "a visit that the plan doesn't have is called out of date, whatever day is asked for" {
+  plan = visits.plan([window(1, 20, needs: 2)])
+  moved = plan.move(plan.visits[1], 5)
+  day = each(10, 19, 21)
+  expect answer(moved, plan.visits[0], day)
+    == "the visit on day 19 is out of date, or from another plan"
+  expect answer(moved, plan.visits[1], 10)
+    == "the visit on day 20 is out of date, or from another plan"
+}
+
+test "a visit that the plan has is refused only for its day, whichever plan it came from" {
+  plan = visits.plan([window(1, 20, needs: 2)])
+  moved = plan.move(plan.visits[1], 5)
+  expect answer(moved, moved.visits[1], 5) == "the visit on day 19 can't move to day 5"
+  expect answer(moved, moved.visits[1], 10) == "[5, 10]"
+
+  back = moved.move(moved.visits[0], 20)
+  expect back.visits.has(plan.visits[0]) and answer(back, plan.visits[0], 10) == "[10, 20]"
 }
 
 test "an item stays in a visit that a move has made spare for its interval" {
