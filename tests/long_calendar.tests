@@ -2,7 +2,10 @@
 // long for a full search, and has room for long closures and for items that need dozens of visits.
 import random
 import visits { BookedOnUnavailableDay, Leeway, Plan, Visit, Window }
-import ./cases { Case, count_inside, days_of, expect_right_members, expect_right_move }
+import ./cases {
+  Case, count_inside, days_of, expect_outdated_visits_refused, expect_right_members,
+  expect_right_move,
+}
 
 const day_count = 200
 
@@ -135,6 +138,8 @@ fn expect_agreement(origin: Int, has_intervals: Bool, edit rng: random.Rng) {
 
   moved = make_moves(case, plan, edit rng)
   expect_right_moves(case, moved, edit rng)
+  expect_outdated_visits_refused(case, moved, plan)
+  expect_outdated_visits_refused(case, plan, moved)
 }
 
 test "long plans agree with a walk through the calendar, around zero and at both ends of Int" {

@@ -1,7 +1,10 @@
 // Compares plans on a calendar of eight days with a search through every set of days.
 import random
 import visits { BookedOnUnavailableDay, Leeway, Plan, Window }
-import ./cases { Case, count_inside, days_of, expect_right_members, expect_right_move }
+import ./cases {
+  Case, count_inside, days_of, expect_outdated_visits_refused, expect_right_members,
+  expect_right_move,
+}
 
 const day_count = 8
 
@@ -74,6 +77,7 @@ fn expect_right_plans_after_moves(case: Case, first: Plan, schedules: [List<Int>
     if changed.is_empty() { continue }
     plan = changed[turn % changed.size]
     expect_right_leeway(case, plan, schedules)
+    expect_outdated_visits_refused(case, plan, first)
   }
 
   if plan.visits != first.visits { expect_right_joint_moves(case, plan) }
