@@ -32,6 +32,7 @@
 12. A separate program that adds the package and uses any part of it can be released.
 13. Planning fails exactly when a booked day is unavailable, or an item that could be served is too
     large.
+14. A refusal says that the visit is out of date exactly when the plan doesn't have that visit.
 
 ## Other rules that a user would notice
 - A booking on an unavailable day refuses the call even if the day is in no item's window, and the
@@ -48,5 +49,4 @@
   days.
 - A move keeps an item's interval only by the visits of which it's a member. Another visit in its
   window doesn't count.
-- A move that's refused because the plan doesn't have the visit fails like any other, even if it's
-  to the visit's own day.
+- A plan has a visit if one of its own is equal to it in every field, whichever plan it came from.

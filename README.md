@@ -61,7 +61,7 @@ A day is any Int, and an item is known by its position in `windows`.
 | `plan.added_count()` | How many visits are left to book. |
 | `plan.can_move(visit, day)` | Whether the visit could be on that day and serve the same items, intervals included, if no other moves. It's false for a visit that isn't in `plan.visits`, such as one from an earlier plan that has since changed. |
 | `plan.can_move_all(days)` | Whether the visits could all move at once, each to the day at its position in `days`. Give one that stays its own day. |
-| `plan.move(visit, day)` | A new `Plan` that has the visit on that day. It fails with `MoveRefused { visit_day, asked_day }` if `can_move` says no. |
+| `plan.move(visit, day)` | A new `Plan` that has the visit on that day. It fails with `MoveRefused { visit_day, asked_day, is_out_of_date }` if `can_move` says no. |
 
 **Intervals.** "At least every 91 days" is `Window { first: 0, last: 364, needs: 4, interval: 91 }`.
 Every run of 91 days inside the window then holds one of the item's visits, and unavailable days
@@ -86,7 +86,9 @@ still an added one. The plan that you started from stays as it was, so keep it t
 
 Take the visit for your next question or move from the new plan. The visits are listed by day again,
 and a move can change any added visit's leeway. A `Visit` whose day or leeway is out of date is
-refused.
+refused, whatever day you ask for, and so is any other that the plan doesn't have. The refusal's
+`is_out_of_date` is then true, and it reads "the visit on day 19 is out of date, or from another
+plan". The day may be fine, so ask again with the plan's own visit.
 
 **To move several visits at once, ask `can_move_all`.** Leeways can overlap. If a window from 1 to 9
 needs two visits, `can_move` allows each of them day 5, but moving both would leave the item one
@@ -159,6 +161,8 @@ Of every plan, whether it's new or comes from any number of moves:
   is on an unavailable day, and no booked one has moved.
 - `move` fails exactly when `can_move` says no, and gives the visit's day and the day that was asked
   for. Otherwise it returns a plan, and never panics or loops forever, as long as memory lasts.
+- A refusal's `is_out_of_date` is true exactly when the plan doesn't have the visit. If it's false,
+  the visit really couldn't be on that day.
 - After `move`, the visit is on the new day and every other is on its old one. Each keeps its
   members, and stays booked or added. The unserved entries are the same, and so is the number of
   added visits, which is therefore still the fewest. A move to the visit's own day changes nothing.

@@ -87,12 +87,17 @@ BookedOnUnavailableDay is Shown {
   fn text(self) -> Text { "a visit is booked on day {@day}, which is unavailable" }
 }
 
-// The visit on `visit_day` can't move to `asked_day`, or isn't one of the plan's.
-pub data MoveRefused { visit_day: Int, asked_day: Int }
+// The visit on `visit_day` can't move to `asked_day`. If it's out of date, the plan doesn't have
+// that visit, and the day may be fine for the plan's own.
+pub data MoveRefused { visit_day: Int, asked_day: Int, is_out_of_date: Bool = false }
 
 MoveRefused is Shown {
   fn text(self) -> Text {
-    "the visit on day {@visit_day} can't move to day {@asked_day}"
+    if @is_out_of_date {
+      "the visit on day {@visit_day} is out of date, or from another plan"
+    } else {
+      "the visit on day {@visit_day} can't move to day {@asked_day}"
+    }
   }
 }
 
@@ -431,6 +436,13 @@ pub fn Plan.move(self, visit: Visit, day: Int) -> Plan fails MoveRefused {
     refusal.visit_day == visit.day and refusal.asked_day == day
   }
 
+  claim if fails MoveRefused(refusal) { refusal.is_out_of_date == not @visits.has(visit) }
+
+  // So a day is only blamed when the visit really couldn't be on it.
+  claim if fails MoveRefused(refusal) {
+    refusal.is_out_of_date or not could_be_on(day, visit, @visits, @windows, @unavailable)
+  }
+
   // Only the one day changes, so no item loses a visit and there's no extra call-out to pay for.
   claim if succeeds { are_same_visits(result.visits, @visits, visit.day, day) }
   claim if succeeds { have_same_counts(result.visits, @visits) }
@@ -445,7 +457,10 @@ pub fn Plan.move(self, visit: Visit, day: Int) -> Plan fails MoveRefused {
     result.windows == @windows and result.booked == @booked and result.unavailable == @unavailable
   }
 
-  if not @can_move(visit, day) { fail MoveRefused { visit_day: visit.day, asked_day: day } }
+  if not @can_move(visit, day) {
+    fail MoveRefused { visit_day: visit.day, asked_day: day, is_out_of_date: not @has_visit(visit) }
+  }
+
   if day == visit.day { return self }
 
   var visits = @visits, overlaps = @overlaps, taken_days = @taken_days, rounds = @rounds

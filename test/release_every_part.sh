@@ -2,7 +2,8 @@
 # A program that calls every function, and reads each kind of failure, can be released.
 sh test/support/expect_release.sh "true true false
 [6, 20], 2 to book
-20 to 21: the visit on day 20 can't move to day 21
+20 to 21, false: the visit on day 20 can't move to day 21
+10 to 21, true: the visit on day 10 is out of date, or from another plan
 4: a visit is booked on day 4, which is unavailable
 0: item 0 calls for more than 10000000 visits" <<'END'
 import local/visits { BookedOnUnavailableDay, ItemTooLarge, MoveRefused, Window }
@@ -16,8 +17,11 @@ fn main() {
   moved = plan.move(visit, 6)
   Console.print("{moved.visits.map(own => own.day)}, {moved.added_count()} to book")
 
-  _ = moved.move(moved.visits[1], 21) catch MoveRefused(refusal) {
-    Console.print("{refusal.visit_day} to {refusal.asked_day}: {refusal}")
+  for asked in [moved.visits[1], visit] {
+    _ = moved.move(asked, 21) catch MoveRefused(refusal) {
+      days = "{refusal.visit_day} to {refusal.asked_day}"
+      Console.print("{days}, {refusal.is_out_of_date}: {refusal}")
+    }
   }
 
   _ = visits.plan(windows, booked: [4], unavailable: [4]) catch BookedOnUnavailableDay(clash) {

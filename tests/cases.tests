@@ -139,7 +139,12 @@ pub fn expect_right_move(case: Case, plan: Plan, at: Size, day: Int) -> Plan {
   var days = plan.visits.map(own => own.day)
   days[at] = day
   if not case.allows(plan, days) {
-    expect plan.move(visit, day) fails MoveRefused { visit_day: visit.day, asked_day: day }
+    expect plan.move(visit, day) fails MoveRefused {
+      visit_day: visit.day,
+      asked_day: day,
+      is_out_of_date: false,
+    }
+
     expect refusal_text(plan, visit, day) == "the visit on day {visit.day} can't move to day {day}"
     return plan
   }

@@ -43,14 +43,24 @@ test "a visit that passes another is still listed by day" {
 test "a move to a day that's closed, taken or outside the window fails with both days" {
   plan = with_booking()
   day = each(5, 8, 21)
-  expect plan.move(plan.visits[1], day) fails MoveRefused { visit_day: 20, asked_day: day }
+  expect plan.move(plan.visits[1], day) fails MoveRefused {
+    visit_day: 20,
+    asked_day: day,
+    is_out_of_date: false,
+  }
+
   expect "{MoveRefused { visit_day: 20, asked_day: 5 }}"
     == "the visit on day 20 can't move to day 5"
 }
 
 test "a booked visit can move only to its own day, which changes nothing" {
   plan = with_booking()
-  expect plan.move(plan.visits[0], 9) fails MoveRefused { visit_day: 8, asked_day: 9 }
+  expect plan.move(plan.visits[0], 9) fails MoveRefused {
+    visit_day: 8,
+    asked_day: 9,
+    is_out_of_date: false,
+  }
+
   expect plan.move(plan.visits[0], 8).visits == plan.visits
   expect plan.move(plan.visits[1], 20).visits == plan.visits
 }
@@ -59,7 +69,11 @@ test "a move has to keep each member's interval" {
   plan = visits.plan([Window { first: 1, last: 15, interval: 10 }])
   expect groups(plan) == [(10, [0])]
   expect groups(plan.move(plan.visits[0], 6)) == [(6, [0])]
-  expect plan.move(plan.visits[0], 5) fails MoveRefused { visit_day: 10, asked_day: 5 }
+  expect plan.move(plan.visits[0], 5) fails MoveRefused {
+    visit_day: 10,
+    asked_day: 5,
+    is_out_of_date: false,
+  }
 }
 
 test "an unserved item is still unserved after a move" {
@@ -88,10 +102,18 @@ test "a move changes how far the visits on either side can go and keep an interv
 test "a visit that a move has outdated is refused, even its own day" {
   plan = visits.plan([window(1, 9, needs: 2)])
   moved = plan.move(plan.visits[0], 1)
-  expect moved.move(plan.visits[0], 8) fails MoveRefused { visit_day: 8, asked_day: 8 }
+  expect moved.move(plan.visits[0], 8) fails MoveRefused {
+    visit_day: 8,
+    asked_day: 8,
+    is_out_of_date: true,
+  }
 
   // This one is still on day 9, but its leeway no longer starts on day 1.
-  expect moved.move(plan.visits[1], 5) fails MoveRefused { visit_day: 9, asked_day: 5 }
+  expect moved.move(plan.visits[1], 5) fails MoveRefused {
+    visit_day: 9,
+    asked_day: 5,
+    is_out_of_date: true,
+  }
 }
 
 // What a program that prints the refusal would show.
@@ -106,6 +128,12 @@ test "a visit that the plan doesn't have is called out of date, whatever day is 
   day = each(10, 19, 21)
   expect answer(moved, plan.visits[0], day)
     == "the visit on day 19 is out of date, or from another plan"
+  expect moved.move(plan.visits[0], day) fails MoveRefused {
+    visit_day: 19,
+    asked_day: day,
+    is_out_of_date: true,
+  }
+
   expect answer(moved, plan.visits[1], 10)
     == "the visit on day 20 is out of date, or from another plan"
 }
