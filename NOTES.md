@@ -1,15 +1,14 @@
 # Notes
 
 ## Open questions about the spec
-- **Is it enough that a program which names `plan`'s failure may need an edit?** One that prints it
-  with `"{e}"`, or passes it on, works as written. But `ItemTooLarge` is a type of its own, so a
-  function that says `fails BookedOnUnavailableDay` has to add it, and a `catch e` that reads `e.day`
-  or calls `e.text()` has to name the type. The compiler points out each. The alternative is to
-  report it as a `BookedOnUnavailableDay`, which would send those programs after the wrong fault.
-- **Should an item leave a visit that a move has made spare for it?** An item with an interval may
-  have visits on days 5, 12 and 22, and need only two of them once the last moves to day 14. A move
-  keeps every visit's members, so it stays in all three. That costs no extra call-out, since rule 3
-  still holds. The alternative is to drop it from one, after its owner has been told that day.
+- **Is it enough that a program which spells out a failure may need an edit?** One that prints a
+  failure with `"{e}"`, or passes it on, works as written. But a function that lists its failures as
+  `fails BookedOnUnavailableDay` has to add `ItemTooLarge`, and a `catch e` that reads `e.day` or
+  calls `e.text()` has to name the type. A pattern that lists `MoveRefused`'s fields has to add
+  `is_out_of_date` or `..`. The compiler points out each. The alternative for the first two is to
+  report a large item as a `BookedOnUnavailableDay`, which would blame the wrong thing.
+- **Does rule 12 cover a program that asks for proofs which Stet won't make across packages?** It's
+  taken not to. README.md lists those under "Releasing your program".
 
 ## Rules that must always hold
 1. Every served item gets the visits that it needs, on different days inside its window. It gets
@@ -49,4 +48,6 @@
   days.
 - A move keeps an item's interval only by the visits of which it's a member. Another visit in its
   window doesn't count.
+- An item stays in a visit that a move has made spare for it, since its owner has been told that
+  day.
 - A plan has a visit if one of its own is equal to it in every field, whichever plan it came from.

@@ -100,9 +100,9 @@ that another is leaving, pass another, or go outside its own leeway. Give that w
 moves, the item has no visit from day 4 to day 8.
 
 **The limit.** An item that could be served is too large if it needs more than 10,000,000 visits, or
-if its window's days, divided by its interval and rounded down, are more than 10,000,000. `plan` then
-fails before it works out any visits, and names the first such item. So for "every 91 days until
-further notice", end the window where you'll plan again. An item that can't be served is just
+if its window's days, divided by its interval and rounded down, are more than 10,000,000. `plan`
+then fails before it works out any visits, and names the first such item. So for "every 91 days
+until further notice", end the window where you'll plan again. An item that can't be served is just
 unserved, whatever its size.
 
 The limit is for each item, and not for their total, so many large items can still fill memory. An
@@ -113,6 +113,12 @@ due days forward.
 the windows' widths or the intervals' lengths. A million windows take about a second, or five if
 they all have intervals. An item that's given ten million visits takes about 1.7 GB. A move copies
 the plan and works out every leeway again, which takes up to about as long as making the plan did.
+
+**Releasing your program** takes just `stet release`, which proves some of the package's claims
+again, in about 20 seconds. Your own claims can rely on the package's, so long as your program calls
+the functions that they name. But Stet doesn't carry over the proofs that the package never panics
+and always ends. So code that calls it can say `must only panic explicitly`, but not
+`must not panic`, `must terminate`, or a claim of either.
 
 ## What's proved
 
@@ -186,6 +192,9 @@ Of every plan, whether it's new or comes from any number of moves:
   takes over 20 seconds, or if the move takes 2 seconds more than twice as long as the plan did.
   It also plans an item that's just within the limit, and sees that one beyond it fails at once.
 - `Window.has`, the failures' messages and the demo's output, by examples.
+- That a program which adds the package can be released. The scripts test/release_*.sh release four
+  from a fresh start, among them the example above. slow/any_importer.sh, which is run by hand, has
+  Stet prove every claim as it would for any importer.
 
 In case a claim is worded wrongly, the tests also compare thousands of plans on a calendar of 8 days
 with a search through every set of days, and hundreds on one of 200 days with a planner that walks

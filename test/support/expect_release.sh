@@ -1,6 +1,6 @@
-# Releases the program on standard input from a fresh start, in a new project that adds this package,
-# and checks that it prints $1. Such a project proves the package's claims again, under stricter
-# rules than `stet prove` applies here.
+# Releases the program on standard input from a fresh start, in a new project that adds this
+# package, and checks that it prints $1. Such a project proves the package's claims again, under
+# stricter rules than `stet prove` applies here.
 set -eu
 
 package=$PWD
