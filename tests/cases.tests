@@ -1,6 +1,7 @@
 // What the tests against models share: a calendar that's short enough to walk, and what each item
 // is due on it.
-import visits { Closure, MoveRefused, Plan, Unserved, Visit, Window }
+import visits { Closure, MoveRefused, Plan, Unserved, Window }
+import ./helpers { answer }
 
 // The calendar has `day_count` days from `origin` on, and every window and listed day is in it.
 pub data Case {
@@ -118,16 +119,11 @@ pub fn Case.allows(self, plan: Plan, days: [Int]) -> Bool {
   true
 }
 
-fn refusal_text(plan: Plan, visit: Visit, day: Int) -> Text? {
-  _ = plan.move(visit, day) catch refusal { return "{refusal}" }
-  none
-}
-
 // Asks for every day for each of another plan's visits that this plan doesn't have.
 pub fn expect_outdated_visits_refused(case: Case, plan: Plan, other: Plan) {
   for visit in other.visits.filter(own => not plan.visits.has(own)) {
     for day in case.days() {
-      expect refusal_text(plan, visit, day)
+      expect answer(plan, visit, day)
         == "the visit on day {visit.day} is out of date, or from another plan"
     }
   }
@@ -145,7 +141,7 @@ pub fn expect_right_move(case: Case, plan: Plan, at: Size, day: Int) -> Plan {
       is_out_of_date: false,
     }
 
-    expect refusal_text(plan, visit, day) == "the visit on day {visit.day} can't move to day {day}"
+    expect answer(plan, visit, day) == "the visit on day {visit.day} can't move to day {day}"
     return plan
   }
 

@@ -1,10 +1,5 @@
 import visits { BookedOnUnavailableDay, Leeway, Plan, Unserved, Window }
-
-fn window(first: Int, last: Int, needs: Size = 1) -> Window { Window { first, last, needs } }
-
-fn groups(plan: Plan) -> List<(Int, List<Size>)> {
-  plan.visits.map(visit => (visit.day, visit.members))
-}
+import ./helpers { groups, window }
 
 test "nothing to serve needs no visits" {
   plan = visits.plan([])

@@ -1,14 +1,5 @@
 import visits { MoveRefused, Plan, Unserved, Visit, Window }
-
-fn window(first: Int, last: Int, needs: Size = 1) -> Window { Window { first, last, needs } }
-
-fn groups(plan: Plan) -> List<(Int, List<Size>)> {
-  plan.visits.map(visit => (visit.day, visit.members))
-}
-
-fn leeways(plan: Plan) -> List<(Int, Int)> {
-  plan.visits.map(visit => (visit.leeway.earliest, visit.leeway.latest))
-}
+import ./helpers { answer, groups, leeways, window }
 
 fn three_items() -> Plan { visits.plan([window(1, 10), window(5, 20), window(15, 20)]) }
 
@@ -114,12 +105,6 @@ test "a visit that a move has outdated is refused, even its own day" {
     asked_day: 5,
     is_out_of_date: true,
   }
-}
-
-// What a program that prints the refusal would show.
-fn answer(plan: Plan, visit: Visit, day: Int) -> Text {
-  moved = plan.move(visit, day) catch refusal { return "{refusal}" }
-  "{moved.visits.map(own => own.day)}"
 }
 
 test "a visit that the plan doesn't have is called out of date, whatever day is asked for" {
