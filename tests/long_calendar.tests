@@ -2,7 +2,7 @@
 // long for a full search, and has room for long closures and for items that need dozens of visits.
 import random
 import visits { BookedOnUnavailableDay, Leeway, Plan, Visit, Window }
-import ./cases {
+import ./model {
   Case, count_inside, days_of, expect_outdated_visits_refused, expect_right_members,
   expect_right_move,
 }

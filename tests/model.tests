@@ -1,149 +1,155 @@
-// Compares plans on a calendar of eight days with a search through every set of days.
-import random
-import visits { BookedOnUnavailableDay, Leeway, Plan, Window }
-import ./cases {
-  Case, count_inside, days_of, expect_outdated_visits_refused, expect_right_members,
-  expect_right_move,
+// A slow, plain model of the rules, which walks a calendar a day at a time and uses none of the
+// planner's code. short_calendar.tests and long_calendar.tests compare plans with it.
+import visits { Closure, MoveRefused, Plan, Unserved, Window }
+import ./helpers { answer }
+
+// The calendar has `day_count` days from `origin` on, and every window and listed day is in it.
+pub data Case {
+  origin: Int,
+  day_count: Size,
+  windows: List<Window>,
+  booked: List<Int>,
+  unavailable: List<Int>,
 }
 
-const day_count = 8
+pub fn Case.days(self) -> List<Int> { List.filled_by(@day_count, offset => @origin + offset) }
 
-// Every set of visit days that keeps the bookings, avoids the closed days and serves all it can.
-fn Case.schedules(self) -> List<List<Int>> {
-  var schedules = List<List<Int>>()
-  served = @served_windows()
-  for bits in 0..1 << day_count {
-    days = @days().filter(day => ((bits >> (day - @origin)) & 1) == 1)
-    if not @booked.all(day => days.has(day)) or days.any(day => @unavailable.has(day)) { continue }
-    if served.all(window => @serves(days, window)) { schedules.push(days) }
+pub fn count_inside(days: [Int], window: Window) -> Size {
+  days.count(day => window.first <= day <= window.last)
+}
+
+pub fn Case.open_days(self) -> List<Int> { @days().filter(day => not @unavailable.has(day)) }
+
+// Every run of days that the window's interval needs a visit in, as a window of its own.
+pub fn Case.runs(self, window: Window) -> List<Window> {
+  interval = window.interval else return []
+  @days()
+    .filter(day => window.first <= day and i128(day) + interval - 1 <= window.last)
+    .map(day => Window { first: day, last: day + (interval - 1) })
+}
+
+// Whether visits on these days would serve the item.
+pub fn Case.serves(self, days: [Int], window: Window) -> Bool {
+  count_inside(days, window) >= window.needs
+    and @runs(window).all(run => count_inside(days, run) >= 1)
+}
+
+fn has_impossible_interval(window: Window) -> Bool {
+  window.interval is some(interval) and interval < 1
+}
+
+// If a visit on every available day wouldn't serve the item, nothing would.
+pub fn Case.can_serve(self, window: Window) -> Bool {
+  not has_impossible_interval(window) and @serves(@open_days(), window)
+}
+
+pub fn Case.served_windows(self) -> List<Window> { @windows.filter(window => @can_serve(window)) }
+
+fn Case.closure(self, window: Window) -> Closure? {
+  if has_impossible_interval(window) { return none }
+  open_days = @open_days()
+  run = try @runs(window).first_where(each_run => count_inside(open_days, each_run) == 0)
+  var last = run.last
+  while last < window.last and @unavailable.has(last + 1) { last += 1 }
+  Closure { first: run.first, last }
+}
+
+// The days on which a served item is a member, given the days of all the visits.
+fn Case.member_days(self, window: Window, visit_days: [Int]) -> List<Int> {
+  var own = List<Int>()
+  if window.interval is some(interval) {
+    var due = i128(window.first) + interval - 1
+    while due <= window.last {
+      joined = visit_days.filter(day => day <= due).max() else panic("no visit by day {due}")
+      expect not own.has(joined)
+      own.push(joined)
+      due = i128(joined) + interval
+    }
   }
 
-  schedules
+  // For the rest, an item takes booked visits first, and of each kind the latest.
+  var others = visit_days.filter(day => window.first <= day <= window.last and not own.has(day))
+  others.sort_by(day => (@booked.has(day), day))
+  own + others.last_items(max(window.needs - own.size, 0))
 }
 
-fn expect_best_days(case: Case, plan: Plan, schedules: [List<Int>]) {
-  days = plan.visits.map(visit => visit.day)
-  expect schedules.has(days)
-  expect schedules.map(other => other.size).min() == days.size
-  expect plan.visits.all(visit => visit.is_booked == case.booked.has(visit.day))
-  expect plan.added_count() == days.count(day => not case.booked.has(day))
+pub fn Case.earliest_clash(self) -> Int? { @booked.filter(day => @unavailable.has(day)).min() }
 
-  // No other schedule puts off any of its visits for longer.
-  expect schedules.all(other => case.days().all(today => {
-    days.count(day => day <= today) <= other.count(day => day <= today)
-  }))
-
-  expect plan.visits.all(visit => visit.leeway.latest == visit.day)
-}
-
-fn expect_right_leeway(case: Case, plan: Plan, schedules: [List<Int>]) {
-  for at, visit in plan.visits {
-    others = plan.visits.map(other => other.day).filter(day => day != visit.day)
-    choices = case.days().filter(day => {
-      var moved = plan.visits.map(other => other.day)
-      moved[at] = day
-      schedules.has((others + [day]).sorted()) and visit.members.all(item => {
-        window = case.windows[item]
-        count_inside([day], window) == 1 and case.serves(days_of(item, plan, moved), window)
-      })
-    })
-
-    expect case.days().filter(day => plan.can_move(visit, day)) == choices
-    expect visit.leeway == Leeway { earliest: choices[0], latest: choices[choices.size - 1] }
-  }
-}
-
-// Tries every two days for every two visits that are next to each other.
-fn expect_right_joint_moves(case: Case, plan: Plan) {
-  for at in 1..plan.visits.size {
-    var moved = plan.visits.map(visit => visit.day)
-    for earlier in case.days() {
-      for later in case.days() {
-        moved[at - 1] = earlier
-        moved[at] = later
-        expect plan.can_move_all(moved) == case.allows(plan, moved)
+pub fn expect_right_members(case: Case, plan: Plan) {
+  var members = Map.of(plan.visits, visit => (visit.day, List<Size>()))
+  var unserved = List<Unserved>()
+  for item, window in case.windows {
+    if case.can_serve(window) {
+      for day in case.member_days(window, members.keys()) {
+        members.get_or_insert(day, []).push(item)
       }
+    } else {
+      available_days = count_inside(case.open_days(), window)
+      unserved.push(Unserved { item, available_days, closure: case.closure(window) })
+    }
+  }
+
+  expect plan.visits.map(visit => visit.members) == members.values()
+  expect plan.unserved == unserved
+}
+
+// The days of the item's visits, once each visit is on the day at its position in `days`.
+pub fn days_of(item: Size, plan: Plan, days: [Int]) -> List<Int> {
+  var own = List<Int>()
+  for at, visit in plan.visits {
+    if visit.members.has(item) { own.push(days[at]) }
+  }
+
+  own
+}
+
+// Whether the visits could all move to `days`, which has a day for each of them.
+pub fn Case.allows(self, plan: Plan, days: [Int]) -> Bool {
+  if Set.of(days).size != days.size or days.any(day => @unavailable.has(day)) { return false }
+  for at, visit in plan.visits {
+    if @booked.has(visit.day) and days[at] != visit.day { return false }
+  }
+
+  for item, window in @windows {
+    own = days_of(item, plan, days)
+    if count_inside(own, window) != own.size { return false }
+    if plan.unserved.all(entry => entry.item != item) and not @serves(own, window) { return false }
+  }
+
+  true
+}
+
+// Asks for every day for each of another plan's visits that this plan doesn't have.
+pub fn expect_outdated_visits_refused(case: Case, plan: Plan, other: Plan) {
+  for visit in other.visits.filter(own => not plan.visits.has(own)) {
+    for day in case.days() {
+      expect answer(plan, visit, day)
+        == "the visit on day {visit.day} is out of date, or from another plan"
     }
   }
 }
 
-// Asks for every day for every visit, twice over, and goes on from one of each visit's answers.
-fn expect_right_plans_after_moves(case: Case, first: Plan, schedules: [List<Int>]) {
-  var plan = first
-  for turn in 0..first.visits.size * 2 {
-    at = turn % plan.visits.size
-    answers = case.days().map(day => expect_right_move(case, plan, at, day))
-    changed = answers.filter(answer => answer.visits != plan.visits)
-    if changed.is_empty() { continue }
-    plan = changed[turn % changed.size]
-    expect_right_leeway(case, plan, schedules)
-    expect_outdated_visits_refused(case, plan, first)
-  }
-
-  if plan.visits != first.visits { expect_right_joint_moves(case, plan) }
-}
-
-fn expect_agreement(case: Case) {
-  if case.earliest_clash() is some(day) {
-    expect visits.plan(case.windows, case.booked, case.unavailable) fails BookedOnUnavailableDay {
-      day,
+// Asks to move the visit at `at`, and checks the answer. Returns the same plan if it's refused.
+pub fn expect_right_move(case: Case, plan: Plan, at: Size, day: Int) -> Plan {
+  visit = plan.visits[at]
+  var days = plan.visits.map(own => own.day)
+  days[at] = day
+  if not case.allows(plan, days) {
+    expect plan.move(visit, day) fails MoveRefused {
+      visit_day: visit.day,
+      asked_day: day,
+      is_out_of_date: false,
     }
 
-    return
+    expect answer(plan, visit, day) == "the visit on day {visit.day} can't move to day {day}"
+    return plan
   }
 
-  plan = visits.plan(case.windows, case.booked, case.unavailable)
-  schedules = case.schedules()
-  expect_best_days(case, plan, schedules)
-  expect_right_members(case, plan)
-  expect_right_leeway(case, plan, schedules)
-  expect_right_joint_moves(case, plan)
-  expect_right_plans_after_moves(case, plan, schedules)
-}
-
-fn random_days(edit rng: random.Rng, origin: Int) -> List<Int> {
-  List.filled_by(rng.below(4), _ => origin + rng.below(day_count))
-}
-
-// One window in eight may end before it starts.
-fn random_window(edit rng: random.Rng, origin: Int, has_intervals: Bool) -> Window {
-  first = rng.below(day_count)
-  last = if rng.below(8) == 0 { rng.below(day_count) } else { first + rng.below(day_count - first) }
-  Window {
-    first: origin + first,
-    last: origin + last,
-    needs: [0, 1, 1, 1, 2, 2, 3, 5][rng.below(8)],
-    interval: if has_intervals and rng.below(3) > 0 { rng.below(7) } else { none },
-  }
-}
-
-test "random plans agree with a full search, around zero and at both ends of Int" {
-  set_time_limit(120s)
-  origin = each(-3, Int.min_value(), Int.max_value() - (day_count - 1))
-  has_intervals = each(false, true)
-  var rng = random.new(1)
-  for _ in 0..2_000 {
-    windows = List.filled_by(rng.below(7), _ => random_window(edit rng, origin, has_intervals))
-    booked = random_days(edit rng, origin)
-    unavailable = random_days(edit rng, origin)
-    expect_agreement(Case { origin, day_count, windows, booked, unavailable })
-  }
-}
-
-type Day = Int where 0 <= it < day_count
-type Needs = Int where 0 <= it <= day_count + 1
-
-test "generated plans agree with a full search" (
-  items: List<(Day, Day, Needs, Int?)>,
-  marks: List<(Day, Bool)>,
-) {
-  // Each day is marked one way only, or nearly every case would be refused.
-  is_booked = Map.of_pairs(marks)
-  expect_agreement(Case {
-    origin: 0,
-    day_count,
-    windows: items.map(((first, last, needs, interval)) => Window { first, last, needs, interval }),
-    booked: is_booked.filter_map((day, booked) => if booked { Int(day) } else { none }),
-    unavailable: is_booked.filter_map((day, booked) => if booked { none } else { Int(day) }),
-  })
+  var expected = plan.visits.map(own => (own.day, own.is_booked, own.members))
+  expected[at] = (day, visit.is_booked, visit.members)
+  expected.sort_by(row => row.0)
+  moved = plan.move(visit, day)
+  expect moved.visits.map(own => (own.day, own.is_booked, own.members)) == expected
+  expect moved.unserved == plan.unserved and moved.added_count() == plan.added_count()
+  moved
 }

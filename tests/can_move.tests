@@ -1,3 +1,4 @@
+// Examples of asking whether visits may move, by `can_move` and `can_move_all`.
 import visits { Leeway, Plan, Visit, Window }
 
 fn allowed_days(plan: Plan, visit: Visit) -> List<Int> {

@@ -1,3 +1,4 @@
+// Examples of making a move, or being refused one, by `move`.
 import visits { MoveRefused, Plan, Unserved, Visit, Window }
 import ./helpers { answer, groups, leeways, window }
 
