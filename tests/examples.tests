@@ -70,3 +70,12 @@ test "a window has both of its ends, and no days if it ends before it starts" {
   expect [2, 3, 4, 5, 6].filter(day => window(3, 5).has(day)) == [3, 4, 5]
   expect not window(5, 3).has(each(2..7))
 }
+
+test "booking a day keeps it in the next plan, though its items may change visits" {
+  windows = [window(1, 10), window(5, 20), window(15, 20)]
+  one_booked = visits.plan(windows, booked: [6], unavailable: [100])
+  expect groups(one_booked) == [(6, [0, 1]), (20, [2])] and one_booked.added_count() == 1
+
+  both_booked = visits.plan(windows, booked: [6, 20], unavailable: [100])
+  expect groups(both_booked) == [(6, [0]), (20, [1, 2])] and both_booked.added_count() == 0
+}

@@ -115,3 +115,22 @@ test "a window at the end of Int may be shorter than its interval" {
   plan = visits.plan([window(high - 5, high, needs: 0, interval: high)])
   expect plan.visits.is_empty() and plan.unserved.is_empty()
 }
+
+test "closed days can bring an item's due days forward, and cost it another visit" {
+  windows = [window(1, 12, interval: 4)]
+  expect groups(visits.plan(windows)) == [(4, [0]), (8, [0]), (12, [0])]
+
+  plan = visits.plan(windows, unavailable: [3, 4, 6, 9, 10])
+  expect groups(plan) == [(2, [0]), (5, [0]), (8, [0]), (12, [0])]
+  expect leeways(plan) == [(1, 2), (5, 5), (8, 8), (11, 12)]
+}
+
+test "an unserved item can be served once its window is split at its closure" {
+  closed = [11, 12, 13, 14, 15]
+  expect visits.plan([window(1, 30, interval: 5)], unavailable: closed).unserved
+    == [Unserved { item: 0, available_days: 25, closure: Closure { first: 11, last: 15 } }]
+
+  plan = visits.plan([window(1, 10, interval: 5), window(16, 30, interval: 5)], unavailable: closed)
+  expect groups(plan) == [(5, [0]), (10, [0]), (20, [1]), (25, [1]), (30, [1])]
+  expect plan.unserved.is_empty()
+}

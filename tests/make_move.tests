@@ -139,3 +139,35 @@ test "an item stays in a visit that a move has made spare for its interval" {
   expect groups(plan) == [(5, [0, 1]), (12, [0, 2]), (22, [0])]
   expect groups(plan.move(plan.visits[2], 14)) == [(5, [0, 1]), (12, [0, 2]), (14, [0])]
 }
+
+test "a swap that's allowed as a whole can't be made a move at a time" {
+  plan = visits.plan([window(1, 2), window(1, 2, needs: 2)])
+  expect groups(plan) == [(1, [1]), (2, [0, 1])]
+  expect plan.can_move_all([2, 1])
+  expect answer(plan, plan.visits[0], 2) == "the visit on day 1 can't move to day 2"
+  expect answer(plan, plan.visits[1], 1) == "the visit on day 2 can't move to day 1"
+}
+
+test "a move that's refused may be allowed once another has been made" {
+  plan = visits.plan([window(1, 9, needs: 2, interval: 5)])
+  expect groups(plan) == [(5, [0]), (9, [0])]
+  expect answer(plan, plan.visits[0], 3) == "the visit on day 5 can't move to day 3"
+
+  moved = plan.move(plan.visits[1], 8)
+  expect leeways(moved) == [(3, 5), (1, 9)]
+
+  again = moved.move(moved.visits[0], 3)
+  expect groups(again) == [(3, [0]), (8, [0])]
+  expect leeways(again) == [(3, 5), (5, 8)]
+}
+
+test "a visit can move from one end of Int to the other" {
+  low = Int.min_value()
+  high = Int.max_value()
+  plan = visits.plan([window(low, high, needs: 2)])
+  expect groups(plan) == [(high - 1, [0]), (high, [0])]
+
+  moved = plan.move(plan.visits[1], low)
+  expect groups(moved) == [(low, [0]), (high - 1, [0])]
+  expect leeways(moved) == [(low, high), (low + 1, high)]
+}
