@@ -75,10 +75,7 @@ pub type Plan {
   claim are_taken_days(@taken_days, @visits, @unavailable)
   claim are_overlaps(@overlaps, @visits, @windows)
   claim are_rounds(@rounds, @visits, @windows, @unavailable)
-  claim has_one_visit_a_day(@visits)
   claim is_ascending(@closed_days) and is_ascending(@taken_days)
-  claim @overlaps.size == @visits.size
-  claim every item, round in @rounds { is_round_of(item, round, @visits, @overlaps) }
 
 // Such a visit can neither stay nor move, so the caller has to decide which of the two is wrong.
 pub data BookedOnUnavailableDay { day: Int }
@@ -115,27 +112,19 @@ pub fn plan(windows: [Window], booked: [Int] = [], unavailable: [Int] = []) -> P
       and every day in booked { not unavailable.has(day) }
   }
 
+  // So what the claims on Plan and its methods say of every plan holds for the caller's own lists.
+  // The claims below add what only a new plan promises.
+  claim if succeeds {
+    result.windows == windows and result.booked == booked and result.unavailable == unavailable
+  }
+
   // No item is given visits without end. Other visits can bring its due days forward, but it never
   // has more than two for each whole interval in its window, and one more.
   claim if succeeds {
     every item in 0..windows.size { visits_received(result.visits, item) <= 20_000_001 }
   }
 
-  // So the claims on a Plan and its methods are about the caller's own lists.
-  claim if succeeds {
-    result.windows == windows and result.booked == booked and result.unavailable == unavailable
-  }
-
-  // Visits fall only where they may, and each item gets what it's due. rules.stet has the terms.
-  claim if succeeds { keeps_bookings(result.visits, booked) }
-  claim if succeeds {
-    every visit in result.visits { not unavailable.has(visit.day) }
-  }
-
-  claim if succeeds {
-    every visit in result.visits { suits_members(visit, windows) }
-  }
-
+  // An item takes the visits that it should, and no more.
   claim if succeeds {
     every item, window in windows {
       if has_interval_to_keep(window, unavailable) {
@@ -149,7 +138,8 @@ pub fn plan(windows: [Window], booked: [Int] = [], unavailable: [Int] = []) -> P
 
   claim if succeeds { names_unserved(result.unserved, windows, unavailable) }
 
-  // An item that isn't named is never overdue or short of visits.
+  // An item that isn't named is never overdue or short of visits. This follows from the last claim
+  // and Plan's, but is here because it would still catch a slip in `can_be_served`, which both use.
   claim if succeeds {
     every item, window in windows {
       (any entry in result.unserved { entry.item == item })
@@ -168,10 +158,6 @@ pub fn plan(windows: [Window], booked: [Int] = [], unavailable: [Int] = []) -> P
   }
 
   // No other choice of days adds fewer visits.
-  claim if succeeds {
-    result.added_count() == result.visits.count(visit => not booked.has(visit.day))
-  }
-
   claim if succeeds {
     every extra: List<Int> {
       if would_do(extra, windows, booked, unavailable) { result.added_count() <= extra.size }
@@ -203,57 +189,6 @@ pub fn plan(windows: [Window], booked: [Int] = [], unavailable: [Int] = []) -> P
 
   claim if succeeds {
     every visit in result.visits { visit.leeway.latest == visit.day }
-  }
-
-  // A leeway's ends are the first and last days that its visit could be on, and `can_move` allows
-  // exactly those days.
-  claim if succeeds {
-    every visit in result.visits {
-      could_be_on(visit.leeway.earliest, visit, result.visits, windows, unavailable)
-        and could_be_on(visit.leeway.latest, visit, result.visits, windows, unavailable)
-    }
-  }
-
-  claim if succeeds {
-    every visit in result.visits {
-      every day: Int {
-        is_harmless = could_be_on(day, visit, result.visits, windows, unavailable)
-        result.can_move(visit, day) == is_harmless
-          and if is_harmless { visit.leeway.earliest <= day <= visit.leeway.latest }
-      }
-    }
-  }
-
-  claim if succeeds {
-    every days: List<Int> {
-      result.can_move_all(days) == could_all_be_on(days, result.visits, windows, unavailable)
-    }
-  }
-
-  // A move that's allowed alone is allowed with the others staying, so the next claim covers it
-  // too.
-  claim if succeeds {
-    every at, visit in result.visits {
-      every day: Int {
-        if result.can_move(visit, day) {
-          could_all_be_on(
-            result.visits.map(own => own.day).with_item_at(at, day),
-            result.visits,
-            windows,
-            unavailable,
-          )
-        }
-      }
-    }
-  }
-
-  // However many visits move at once, no booking is lost, and no item loses a visit or is overdue.
-  claim if succeeds {
-    every days: List<Int> {
-      if result.can_move_all(days) {
-        is_harmless_move(days, result.visits, windows, booked, unavailable)
-      }
-    }
   }
 
   booked_days = day_list.of(booked)
@@ -353,8 +288,7 @@ pub fn plan(windows: [Window], booked: [Int] = [], unavailable: [Int] = []) -> P
   }
 
   overlaps = overlaps_of(visits, windows)
-  proof rounds_fit_overlaps(rounds, overlaps, visits, windows, unavailable)
-  planned = Plan {
+  Plan {
     visits,
     unserved: needs.unserved,
     closed_days,
@@ -365,27 +299,14 @@ pub fn plan(windows: [Window], booked: [Int] = [], unavailable: [Int] = []) -> P
     booked: proof_only(booked),
     unavailable: proof_only(unavailable),
   }
-
-  prove every at, visit in planned.visits {
-    every day: Int {
-      if planned.can_move(visit, day) {
-        could_all_be_on(
-          planned.visits.map(own => own.day).with_item_at(at, day),
-          planned.visits,
-          windows,
-          unavailable,
-        )
-      }
-    }
-  } by {
-    one_move_is_a_joint_move(at, day, planned.visits, windows, booked, unavailable)
-  }
-
-  planned
 }
 
 // How many call-outs the plan needs beyond those that were booked.
-pub fn Plan.added_count(self) -> Size { @visits.count(visit => not visit.is_booked) }
+pub fn Plan.added_count(self) -> Size {
+  claim result == @visits.count(visit => not @booked.has(visit.day))
+
+  @visits.count(visit => not visit.is_booked)
+}
 
 // Whether this plan has the visit, and it could be on `day` and serve the same items, with the
 // other visits left where they are.
@@ -393,6 +314,17 @@ pub fn Plan.can_move(self, visit: Visit, day: Int) -> Bool {
   // A visit that isn't the plan's is refused, even its own day.
   claim result == (@visits.has(visit) and could_be_on(day, visit, @visits, @windows, @unavailable))
   claim if result { visit.leeway.earliest <= day <= visit.leeway.latest }
+
+  // A move that's allowed alone is allowed with the others staying, so `can_move_all`'s claim that
+  // it's harmless covers it too.
+  claim every at, own in @visits {
+    if result and own == visit {
+      days = @visits.map(other => other.day).with_item_at(at, day)
+      could_all_be_on(days, @visits, @windows, @unavailable)
+    }
+  } by {
+    one_move_is_a_joint_move(at, day, @visits, @windows, @booked, @unavailable)
+  }
 
   @has_room(visit, day) and @has_visit(visit)
 }
@@ -420,6 +352,7 @@ pub fn Plan.can_move_all(self, days: [Int]) -> Bool {
     if not (@overlaps[at].first <= day <= @overlaps[at].last) { return false }
   }
 
+  proof rounds_fit_overlaps(@rounds, @overlaps, @visits, @windows, @unavailable)
   for item, round in @rounds {
     if not @keeps_round(item, round, days) { return false }
   }

@@ -78,14 +78,12 @@ proof fn move_keeps_rules(
   claim is_good_plan(visits, windows, booked, unavailable)
   claim are_rounds(rounds, visits, windows, unavailable)
   claim are_taken_days(taken_days, visits, unavailable)
-  claim every item, round in rounds { is_round_of(item, round, visits, overlaps) }
   claim can_find_leeways(visits, overlaps, rounds)
 
   plan_stays_good(visits, visit, day, before.visits, windows, booked, unavailable)
   rounds_stay_right(
     rounds, before.rounds, visits, visit, day, before.visits, windows, booked, unavailable,
   )
-  rounds_fit_overlaps(rounds, overlaps, visits, windows, unavailable)
   leeways_can_be_found(visits, overlaps, rounds, windows, booked, unavailable)
 }
 

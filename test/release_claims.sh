@@ -22,6 +22,12 @@ fn planned(windows: [Window], booked: [Int], unavailable: [Int]) -> Plan {
 
   claim if succeeds {
     every days: List<Int> {
+      result.can_move_all(days) == visits.could_all_be_on(days, result.visits, windows, unavailable)
+    }
+  }
+
+  claim if succeeds {
+    every days: List<Int> {
       if result.can_move_all(days) {
         visits.is_harmless_move(days, result.visits, windows, booked, unavailable)
       }

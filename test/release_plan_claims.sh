@@ -1,7 +1,7 @@
 #!/bin/sh
 # A program that calls only `plan` can claim, of its own lists, what holds of every plan. It has to
-# get that from the claims on Plan and `can_move`, wherever `plan` doesn't repeat them.
-sh test/support/expect_release.sh "1 to book" <<'END'
+# get that from the claims on Plan and its methods, since `plan` doesn't repeat them.
+sh test/support/expect_release.sh "1" <<'END'
 import local/visits { Plan, Window, could_all_be_on, could_be_on }
 
 fn planned(windows: [Window], booked: [Int], unavailable: [Int]) -> Plan {
@@ -10,6 +10,10 @@ fn planned(windows: [Window], booked: [Int], unavailable: [Int]) -> Plan {
     every visit in result.visits {
       not unavailable.has(visit.day) and visits.suits_members(visit, windows)
     }
+  }
+
+  claim if succeeds {
+    result.added_count() == result.visits.count(visit => not booked.has(visit.day))
   }
 
   claim if succeeds {
@@ -45,7 +49,5 @@ fn planned(windows: [Window], booked: [Int], unavailable: [Int]) -> Plan {
   visits.plan(windows, booked, unavailable)
 }
 
-fn main() {
-  Console.print("{planned([Window { first: 1, last: 10 }], [], []).added_count()} to book")
-}
+fn main() { Console.print("{planned([Window { first: 1, last: 10 }], [], []).visits.size}") }
 END
