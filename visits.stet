@@ -204,7 +204,7 @@ pub fn plan(windows: [Window], booked: [Int] = [], unavailable: [Int] = []) -> P
   }
 
   prove every window in windows {
-    needs_module.is_refused(window, closed_days) == is_too_large(window, unavailable)
+    needs_module.is_too_large(window, closed_days) == is_too_large(window, unavailable)
   }
 
   needs = needs_module.divide(windows, booked_days, closed_days)
@@ -523,7 +523,7 @@ fn all_visits(
 ) -> List<Visit> {
   proved require is_ascending(booked_days), is_ascending(added_days), is_ascending(taken_days)
   proved require counting.are_disjoint(added_days, booked_days)
-  proved require have_same_days(needs.booked, windows), have_same_days(needs.added, windows)
+  proved require are_shares_of(needs.booked, windows), are_shares_of(needs.added, windows)
   proved require has_enough_days(booked_days, needs.booked),
     has_enough_days(added_days, needs.added)
   proved require fit_windows(rounds, windows)
@@ -574,7 +574,7 @@ fn visits_on(
   is_booked: Bool,
 ) -> List<Visit> {
   proved require is_ascending(days), is_ascending(taken_days)
-  proved require have_same_days(shares, windows),
+  proved require are_shares_of(shares, windows),
     has_enough_days(days, shares),
     fit_windows(rounds, windows)
   claim result.size == days.size

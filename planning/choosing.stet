@@ -1,10 +1,11 @@
-// Chooses the fewest days that give every window its visits.
+// Chooses the fewest days that give every share its visits. A share is an item's window, with just
+// the visits that have to be added for it.
 //
-// The windows are taken in order of their last days, and one that's short of visits gets the latest
-// free days that it has. No window still to come ends sooner, so a later day is at least as useful
+// The shares are taken in order of their last days, and one that's short of visits gets the latest
+// free days that it has. No share still to come ends sooner, so a later day is at least as useful
 // to all of them as an earlier one.
 //
-// Each run of days that an interval needs a visit in is one more such window. There may be far too
+// Each run of days that an interval needs a visit in is one more such share. There may be far too
 // many to list, so a heap holds just the next one of each item, and those that a visit is already
 // known to be in are skipped.
 import ./counting { are_disjoint, free_within, is_ascending, is_never_ahead, made_by, within }
@@ -15,11 +16,11 @@ import ./window { Share }
 
 part choosing_proof
 
-// Whether these days avoid the blocked ones, and give every window as many as it needs.
-pub spec fn serves_all(days: [Int], windows: [Share], blocked: [Int]) -> Bool {
+// Whether these days avoid the blocked ones, and give every share as many as it needs.
+pub spec fn serves_all(days: [Int], shares: [Share], blocked: [Int]) -> Bool {
   is_ascending(days)
     and are_disjoint(days, blocked)
-    and every window in windows { within(days, window.first, window.last) >= window.needs }
+    and every share in shares { within(days, share.first, share.last) >= share.needs }
 }
 
 // Whether some item needs a visit in the run of `length` days that ends on `end`.
@@ -53,42 +54,37 @@ pub spec fn can_keep_all(dues: [Due], booked: [Int], blocked: [Int]) -> Bool {
 }
 
 // Returns a day list that avoids the day list `blocked`. The `booked` days are among those. They
-// count toward an interval, but a window's `needs` are all to be added. `first_dues` says when each
+// count toward an interval, but a share's `needs` are all to be added. `first_dues` says when each
 // item with an interval is first due.
-pub fn fewest_days(
-  windows: [Share],
-  first_dues: [Due],
-  booked: [Int],
-  blocked: [Int],
-) -> List<Int> {
+pub fn fewest_days(shares: [Share], first_dues: [Due], booked: [Int], blocked: [Int]) -> List<Int> {
   proved require is_ascending(booked),
     is_ascending(blocked),
     can_keep_all(first_dues, booked, blocked)
-  proved require every window in windows {
-    window.needs <= free_within(blocked, window.first, window.last)
+  proved require every share in shares {
+    share.needs <= free_within(blocked, share.first, share.last)
   }
 
-  claim serves_all(result, windows, blocked) and keeps_all(result, first_dues, booked)
+  claim serves_all(result, shares, blocked) and keeps_all(result, first_dues, booked)
   claim every rival: List<Int> {
-    if serves_all(rival, windows, blocked) and keeps_all(rival, first_dues, booked) {
+    if serves_all(rival, shares, blocked) and keeps_all(rival, first_dues, booked) {
       is_never_ahead(result, rival)
     }
   }
 
   claim every rival: List<Int> {
-    if serves_all(rival, windows, blocked) and keeps_all(rival, first_dues, booked) {
+    if serves_all(rival, shares, blocked) and keeps_all(rival, first_dues, booked) {
       result.size <= rival.size
     }
   } by {
     never_ahead_is_no_larger(result, rival)
   }
 
-  var by_deadline = copy windows
-  by_deadline.sort_by_int(window => window.last)
+  var by_deadline = copy shares
+  by_deadline.sort_by_int(share => share.last)
 
   var dues = Heap.of(first_dues, is_sooner)
   var chosen = List<Int>()
-  for at, window in by_deadline {
+  for at, share in by_deadline {
     invariant serves_all(chosen, by_deadline[..at], blocked)
     invariant is_heap(dues.items(), is_sooner) and can_keep_all(dues.items(), booked, blocked)
 
@@ -97,7 +93,7 @@ pub fn fewest_days(
 
     // This is why the chosen days are both the fewest and the latest.
     invariant every rival: List<Int> {
-      if serves_all(rival, windows, blocked) and keeps_all(rival, first_dues, booked) {
+      if serves_all(rival, shares, blocked) and keeps_all(rival, first_dues, booked) {
         is_never_ahead(chosen, rival)
       }
     }
@@ -107,9 +103,9 @@ pub fn fewest_days(
 
     spec before = chosen
     spec dues_before = dues.items()
-    keep_intervals(edit chosen, edit dues, window.last, booked, blocked)
+    keep_intervals(edit chosen, edit dues, share.last, booked, blocked)
     spec between = chosen
-    top_up(edit chosen, window, blocked)
+    top_up(edit chosen, share, blocked)
     proof still_left_to_do(dues.items(), dues_before, first_dues, before, between, chosen, booked)
     prove every other in by_deadline[..at] {
       within(before, other.first, other.last) <= within(chosen, other.first, other.last)
@@ -123,10 +119,10 @@ pub fn fewest_days(
   keep_intervals(edit chosen, edit dues, Int.max_value(), booked, blocked)
   proof still_left_to_do(dues.items(), dues_before, first_dues, before, chosen, chosen, booked)
 
-  prove every window in windows {
-    within(before, window.first, window.last) <= within(chosen, window.first, window.last)
+  prove every share in shares {
+    within(before, share.first, share.last) <= within(chosen, share.first, share.last)
   } by {
-    counting.subset_has_fewer(before, chosen, window.first, window.last)
+    counting.subset_has_fewer(before, chosen, share.first, share.last)
   }
 
   chosen
@@ -201,7 +197,7 @@ fn keep_intervals(
     prove every other in rest { dues.items().has(other) }
     prove every other in dues.items() { rest.has(other) or due.after(day) == other }
     prove if due.after(day) is some(next) { dues.items().has(next) }
-    proof one_step(dues.items(), dues_before, due, day, chosen, booked)
+    proof next_due_skips_only_met_runs(dues.items(), dues_before, due, day, chosen, booked)
     proof still_left_to_do(
       dues.items(),
       dues_before,
@@ -245,51 +241,51 @@ fn visit_in_time(edit chosen: List<Int>, due: Due, booked: [Int], blocked: [Int]
   chosen[chosen.size - 1]
 }
 
-// Adds the window's latest free days until it has enough. No day chosen so far is after the window.
+// Adds the share's latest free days until it has enough. No day chosen so far is after its last.
 //
 // The new days may lie between chosen ones. Inserting each would take quadratic time, so the end of
 // `chosen` moves to `tail` as the search passes it, and is put back afterward.
-fn top_up(edit chosen: List<Int>, window: Share, blocked: [Int]) {
+fn top_up(edit chosen: List<Int>, share: Share, blocked: [Int]) {
   proved require is_ascending(chosen), is_ascending(blocked), are_disjoint(chosen, blocked)
-  proved require every day in chosen { day <= window.last }
-  proved require window.needs <= free_within(blocked, window.first, window.last)
-  claim serves_all(chosen, [window], blocked)
+  proved require every day in chosen { day <= share.last }
+  proved require share.needs <= free_within(blocked, share.first, share.last)
+  claim serves_all(chosen, [share], blocked)
   claim every day in old chosen { chosen.has(day) }
   claim every rival: List<Int> {
-    if serves_all(rival, [window], blocked) and is_never_ahead(old chosen, rival) {
+    if serves_all(rival, [share], blocked) and is_never_ahead(old chosen, rival) {
       is_never_ahead(chosen, rival)
     }
   }
 
-  claim every day in chosen { day <= window.last }
+  claim every day in chosen { day <= share.last }
 
-  var missing = window.needs - day_list.count_between(chosen, window.first, window.last)
+  var missing = share.needs - day_list.count_between(chosen, share.first, share.last)
   var tail = List<Int>()
 
-  // The search has passed every day from `passed` to the window's end.
-  spec var passed = window.last + 1
+  // The search has passed every day from `passed` to the share's end.
+  spec var passed = share.last + 1
   while missing > 0 {
-    decreases passed - window.first
-    invariant passed == if tail.is_empty() { window.last + 1 } else { tail[tail.size - 1] }
+    decreases passed - share.first
+    invariant passed == if tail.is_empty() { share.last + 1 } else { tail[tail.size - 1] }
     invariant is_ascending(chosen) and are_disjoint(chosen, blocked)
     invariant every day in chosen { day < passed }
     invariant every j in 0..tail.size {
       every i in 0..j { tail[j] < tail[i] }
     }
 
-    invariant every day in tail { passed <= day <= window.last and not blocked.has(day) }
+    invariant every day in tail { passed <= day <= share.last and not blocked.has(day) }
     invariant chosen.is_prefix_of(old chosen)
     invariant every day in old chosen { chosen.has(day) or tail.has(day) }
     invariant every at in chosen.size..(old chosen).size { passed <= (old chosen)[at] }
-    invariant every day in passed..=window.last { blocked.has(day) or tail.has(day) }
-    invariant tail.size == free_within(blocked, passed, window.last)
-    invariant missing == window.needs - within(chosen, window.first, window.last) - tail.size
-    invariant tail.is_empty() or (missing >= 0 and window.first <= passed)
+    invariant every day in passed..=share.last { blocked.has(day) or tail.has(day) }
+    invariant tail.size == free_within(blocked, passed, share.last)
+    invariant missing == share.needs - within(chosen, share.first, share.last) - tail.size
+    invariant tail.is_empty() or (missing >= 0 and share.first <= passed)
 
-    proof free_day_remains(blocked, window, passed)
-    limit = if tail.last() is some(previous) { previous - 1 } else { window.last }
-    day = day_list.latest_free(blocked, limit) else panic("the window has enough free days")
-    proof next_free_day(blocked, window, passed, day)
+    proof free_day_remains(blocked, share, passed)
+    limit = if tail.last() is some(previous) { previous - 1 } else { share.last }
+    day = day_list.latest_free(blocked, limit) else panic("the share has enough free days")
+    proof next_free_day(blocked, share, passed, day)
     if chosen.last() == day { _ = chosen.pop() } else { missing -= 1 }
     tail.push(day)
     spec passed = day
@@ -299,15 +295,15 @@ fn top_up(edit chosen: List<Int>, window: Share, blocked: [Int]) {
   spec kept = chosen
   spec moved = tail
   chosen.append(tail)
-  prove within(moved, window.first, window.last) == moved.size
+  prove within(moved, share.first, share.last) == moved.size
   prove every rival: List<Int> {
-    if serves_all(rival, [window], blocked) and is_never_ahead(old chosen, rival) {
+    if serves_all(rival, [share], blocked) and is_never_ahead(old chosen, rival) {
       is_never_ahead(chosen, rival)
     }
   } by {
     prove is_never_ahead(kept, rival)
     if moved.size > 0 {
-      full_tail_is_never_ahead(kept, moved, passed, window, blocked, rival)
+      full_tail_is_never_ahead(kept, moved, passed, share, blocked, rival)
     }
   }
 }

@@ -1,5 +1,5 @@
 // Why no set of days is smaller than the chosen one: by any date, a rival that serves the same
-// windows has made at least as many visits.
+// shares has made at least as many visits.
 part of choosing
 
 proof fn never_ahead_is_no_larger(days: [Int], rival: [Int]) {
@@ -15,52 +15,51 @@ proof fn split_made_by(days: [Int], earlier: Int, later: Int) {
   claim made_by(days, later) == made_by(days, earlier) + within(days, earlier + 1, later)
 }
 
-proof fn free_day_remains(blocked: [Int], window: Share, passed: Int) {
-  require is_ascending(blocked), window.first <= passed <= window.last + 1
-  require free_within(blocked, passed, window.last)
-    < free_within(blocked, window.first, window.last)
-  claim any day in window.first..passed { not blocked.has(day) }
+proof fn free_day_remains(blocked: [Int], share: Share, passed: Int) {
+  require is_ascending(blocked), share.first <= passed <= share.last + 1
+  require free_within(blocked, passed, share.last) < free_within(blocked, share.first, share.last)
+  claim any day in share.first..passed { not blocked.has(day) }
 
-  if every day in window.first..passed { blocked.has(day) } {
-    counting.all_taken(blocked, window.first, passed - 1)
+  if every day in share.first..passed { blocked.has(day) } {
+    counting.all_taken(blocked, share.first, passed - 1)
   }
 }
 
-// Going back from `passed` to the next free day finds one more, and skips none of the window's.
-proof fn next_free_day(blocked: [Int], window: Share, passed: Int, day: Int) {
-  require is_ascending(blocked), day < passed <= window.last + 1, not blocked.has(day)
+// Going back from `passed` to the next free day finds one more, and skips none of the share's.
+proof fn next_free_day(blocked: [Int], share: Share, passed: Int, day: Int) {
+  require is_ascending(blocked), day < passed <= share.last + 1, not blocked.has(day)
   require every other in day + 1..passed { blocked.has(other) }
 
-  spec found = free_within(blocked, passed, window.last)
-  claim free_within(blocked, day, window.last) == found + 1
-  claim if day < window.first <= passed { free_within(blocked, window.first, window.last) == found }
+  spec found = free_within(blocked, passed, share.last)
+  claim free_within(blocked, day, share.last) == found + 1
+  claim if day < share.first <= passed { free_within(blocked, share.first, share.last) == found }
 
   counting.all_taken(blocked, day + 1, passed - 1)
-  if day < window.first <= passed { counting.all_taken(blocked, window.first, passed - 1) }
+  if day < share.first <= passed { counting.all_taken(blocked, share.first, passed - 1) }
 }
 
-// Say that `tail` is every free day from `passed` to the window's end, and with `kept` gives the
-// window just what it needs. A rival has as many visits in the window, and can't have more of them
+// Say that `tail` is every free day from `passed` to the share's end, and with `kept` gives the
+// share just what it needs. A rival has as many visits in the share, and can't have more of them
 // after the date than `tail` does, so it has made at least as many by then.
 proof fn full_tail_is_never_ahead(
   kept: [Int],
   tail: [Int],
   passed: Int,
-  window: Share,
+  share: Share,
   blocked: [Int],
   rival: [Int],
 ) {
-  spec first = window.first
-  spec last = window.last
+  spec first = share.first
+  spec last = share.last
 
-  require is_ascending(blocked), serves_all(rival, [window], blocked)
+  require is_ascending(blocked), serves_all(rival, [share], blocked)
   require first <= passed <= last
   require every day in kept { day < passed }
   require is_never_ahead(kept, rival), every day in kept { Int.min_value() <= day }
   require is_ascending(tail), are_disjoint(tail, blocked)
   require every day in tail { passed <= day <= last }
   require tail.size == free_within(blocked, passed, last)
-  require within(kept, first, last) + tail.size == window.needs
+  require within(kept, first, last) + tail.size == share.needs
 
   claim is_never_ahead(kept + tail, rival)
 
@@ -113,7 +112,14 @@ proof fn still_left_to_do(
 }
 
 // A visit on `day` is in every run from the one that's due until the item is next due.
-proof fn one_step(dues: [Due], earlier: [Due], due: Due, day: Int, chosen: [Int], booked: [Int]) {
+proof fn next_due_skips_only_met_runs(
+  dues: [Due],
+  earlier: [Due],
+  due: Due,
+  day: Int,
+  chosen: [Int],
+  booked: [Int],
+) {
   require earlier.has(due),
     due.day - due.interval < day <= due.day,
     booked.has(day) or chosen.has(day)

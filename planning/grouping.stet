@@ -4,61 +4,61 @@ import ./day_list
 import ./intervals { Rounds }
 import ./window { Share }
 
-// Whether these are positions below `limit`, in ascending order, of windows that have the day.
-pub spec fn are_inside(items: [Size], day: Int, windows: [Share], limit: Int) -> Bool {
-  limit <= windows.size
+// Whether these are positions below `limit`, in ascending order, of shares that have the day.
+pub spec fn are_inside(items: [Size], day: Int, shares: [Share], limit: Int) -> Bool {
+  limit <= shares.size
     and (every item in items {
-      item < limit and windows[item].first <= day <= windows[item].last
+      item < limit and shares[item].first <= day <= shares[item].last
     })
     and every j in 0..items.size {
       every i in 0..j { items[i] < items[j] }
     }
 }
 
-// Whether the day is one of the last `window.needs` that the day list has inside the window.
-pub spec fn is_among_latest(day: Int, window: Share, days: [Int]) -> Bool {
-  window.first <= day <= window.last and within(days, day, window.last) <= window.needs
+// Whether the day is one of the last `share.needs` that the day list has inside the share.
+pub spec fn is_among_latest(day: Int, share: Share, days: [Int]) -> Bool {
+  share.first <= day <= share.last and within(days, day, share.last) <= share.needs
 }
 
-pub spec fn is_member(item: Size, day: Int, window: Share, rounds: Rounds, days: [Int]) -> Bool {
+pub spec fn is_member(item: Size, day: Int, share: Share, rounds: Rounds, days: [Int]) -> Bool {
   if rounds.get(item) is some(round) {
     round.days.has(day)
   } else {
-    is_among_latest(day, window, days)
+    is_among_latest(day, share, days)
   }
 }
 
-// Returns, for each day in the day list, the positions of the windows that it serves.
+// Returns, for each day in the day list, the positions of the shares that it serves.
 //
-// A window with days to spare takes the latest. Those are the furthest from its start, so it holds
+// An item with days to spare takes the latest. Those are the furthest from its start, so it holds
 // them back the least when they slide earlier. One that has a round takes the days of that.
-pub fn members_by_day(windows: [Share], rounds: Rounds, days: [Int]) -> List<List<Size>> {
+pub fn members_by_day(shares: [Share], rounds: Rounds, days: [Int]) -> List<List<Size>> {
   proved require is_ascending(days)
-  proved require every window in windows { window.needs <= within(days, window.first, window.last) }
+  proved require every share in shares { share.needs <= within(days, share.first, share.last) }
   proved require every item, round in rounds {
-    item < windows.size
+    item < shares.size
       and is_ascending(round.days)
-      and every day in round.days { windows[item].first <= day <= windows[item].last }
+      and every day in round.days { shares[item].first <= day <= shares[item].last }
   }
 
   claim result.size == days.size
-  claim every at, day in days { are_inside(result[at], day, windows, windows.size) }
-  claim every item, window in windows {
-    rounds.has(item) or result.count(group => group.has(item)) == window.needs
+  claim every at, day in days { are_inside(result[at], day, shares, shares.size) }
+  claim every item, share in shares {
+    rounds.has(item) or result.count(group => group.has(item)) == share.needs
   }
 
   claim every at, day in days {
-    every item, window in windows {
-      result[at].has(item) == is_member(item, day, window, rounds, days)
+    every item, share in shares {
+      result[at].has(item) == is_member(item, day, share, rounds, days)
     }
   }
 
   var members = List.filled(days.size, List<Size>())
-  for item, window in windows {
-    invariant every at, day in days { are_inside(members[at], day, windows, item) }
+  for item, share in shares {
+    invariant every at, day in days { are_inside(members[at], day, shares, item) }
     invariant every at, day in days {
       every done in 0..item {
-        members[at].has(done) == is_member(done, day, windows[done], rounds, days)
+        members[at].has(done) == is_member(done, day, shares[done], rounds, days)
       }
     }
 
@@ -67,14 +67,14 @@ pub fn members_by_day(windows: [Share], rounds: Rounds, days: [Int]) -> List<Lis
       continue
     }
 
-    end = day_list.count_through(days, window.last)
+    end = day_list.count_through(days, share.last)
     prove every at, day in days {
-      is_among_latest(day, window, days) == (end - window.needs <= at < end)
+      is_among_latest(day, share, days) == (end - share.needs <= at < end)
     } by {
-      latest_days_are_a_range(days, window, end, at)
+      latest_days_are_a_range(days, share, end, at)
     }
 
-    join(edit members, item, end - window.needs, end)
+    join(edit members, item, end - share.needs, end)
   }
 
   members
@@ -112,12 +112,12 @@ fn join_on(edit groups: [List<Size>], item: Size, own: [Int], days: [Int]) {
   }
 }
 
-proof fn latest_days_are_a_range(days: [Int], window: Share, end: Int, at: Int) {
+proof fn latest_days_are_a_range(days: [Int], share: Share, end: Int, at: Int) {
   require is_ascending(days), 0 <= at < days.size, 0 <= end <= days.size
-  require window.needs <= within(days, window.first, window.last)
-  require every other in 0..days.size { (days[other] <= window.last) == (other < end) }
-  claim is_among_latest(days[at], window, days) == (end - window.needs <= at < end)
+  require share.needs <= within(days, share.first, share.last)
+  require every other in 0..days.size { (days[other] <= share.last) == (other < end) }
+  claim is_among_latest(days[at], share, days) == (end - share.needs <= at < end)
 
-  // The days from this one to the window's end are those at the positions up to `end`.
-  if at < end { prove within(days, days[at], window.last) == end - at }
+  // The days from this one to the share's end are those at the positions up to `end`.
+  if at < end { prove within(days, days[at], share.last) == end - at }
 }

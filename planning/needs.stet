@@ -44,12 +44,12 @@ pub fn divide(windows: [Window], booked_days: [Int], closed_days: [Int]) -> Need
   proved require is_ascending(booked_days), is_ascending(closed_days)
   claim if fails ItemTooLarge(large) {
     large.item < windows.size
-      and is_refused(windows[large.item], closed_days)
-      and every item in 0..large.item { not is_refused(windows[item], closed_days) }
+      and is_too_large(windows[large.item], closed_days)
+      and every item in 0..large.item { not is_too_large(windows[item], closed_days) }
   }
 
   claim if succeeds {
-    every window in windows { not is_refused(window, closed_days) }
+    every window in windows { not is_too_large(window, closed_days) }
   }
 
   claim if succeeds {
@@ -136,7 +136,7 @@ pub spec fn is_servable(window: Window, closed_days: [Int]) -> Bool {
     and can_keep_interval(window, closed_days)
 }
 
-pub spec fn is_refused(window: Window, closed_days: [Int]) -> Bool {
+pub spec fn is_too_large(window: Window, closed_days: [Int]) -> Bool {
   is_servable(window, closed_days) and is_over_limit(window)
 }
 

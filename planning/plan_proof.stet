@@ -66,7 +66,7 @@ spec fn asks_for_the_rest(
   booked_days: [Int],
   unavailable: [Int],
 ) -> Bool {
-  have_same_days(shares, windows) and every item, window in windows {
+  are_shares_of(shares, windows) and every item, window in windows {
     shares[item].needs
       == max(visits_due(window, unavailable) - within(booked_days, window.first, window.last), 0)
   }
@@ -119,22 +119,22 @@ spec fn has_exact_leeway(
   leeway_module.is_exact(visit.leeway, visit.day, visit.members, windows, rounds, taken_days)
 }
 
-// Whether the two lists differ only in how many visits each window needs.
-spec fn have_same_days(shares: [Share], windows: [Window]) -> Bool {
+// Whether each share has the days of the window at its position, whatever it needs.
+spec fn are_shares_of(shares: [Share], windows: [Window]) -> Bool {
   shares.size == windows.size and every item, window in windows {
     shares[item].first == window.first and shares[item].last == window.last
   }
 }
 
-spec fn has_enough_days(days: [Int], windows: [Share]) -> Bool {
-  every window in windows { window.needs <= within(days, window.first, window.last) }
+spec fn has_enough_days(days: [Int], shares: [Share]) -> Bool {
+  every share in shares { share.needs <= within(days, share.first, share.last) }
 }
 
-// The visit is on one of the days, and serves just the windows that have it in their round, or else
+// The visit is on one of the days, and serves just the items that have it in their round, or else
 // among their latest.
-spec fn has_exact_members(visit: Visit, windows: [Share], rounds: Rounds, days: [Int]) -> Bool {
-  days.has(visit.day) and every item, window in windows {
-    visit.members.has(item) == grouping.is_member(item, visit.day, window, rounds, days)
+spec fn has_exact_members(visit: Visit, shares: [Share], rounds: Rounds, days: [Int]) -> Bool {
+  days.has(visit.day) and every item, share in shares {
+    visit.members.has(item) == grouping.is_member(item, visit.day, share, rounds, days)
   }
 }
 
@@ -164,7 +164,7 @@ proof fn booked_then_latest(
   item: Int,
 ) {
   require 0 <= item < windows.size, not rounds.has(item)
-  require have_same_days(needs.booked, windows), have_same_days(needs.added, windows)
+  require are_shares_of(needs.booked, windows), are_shares_of(needs.added, windows)
 
   spec booked = needs.booked[item]
 
