@@ -20,12 +20,20 @@ pub spec fn can_be_served(window: Window, unavailable: [Int]) -> Bool {
     and runs.can_keep_interval(window, unavailable)
 }
 
+// The most visits that one item may call for. The planner has its own copy of this number, so that
+// a slip in either breaks a proof.
+const visit_limit = 10_000_000
+
+// The most that an item within the limit can be given. Closures and other visits can bring its due
+// days forward, but it never has more than two for each whole interval in its window, and one more.
+const most_visits_given = 2 * visit_limit + 1
+
 // Whether the item could be served, but calls for more visits than any one item may.
 pub spec fn is_too_large(window: Window, unavailable: [Int]) -> Bool {
   day_count = max(window.last - window.first + 1, 0)
   can_be_served(window, unavailable)
-    and (window.needs > 10_000_000
-      or (window.interval is some(interval) and day_count / interval > 10_000_000))
+    and (window.needs > visit_limit
+      or (window.interval is some(interval) and day_count / interval > visit_limit))
 }
 
 pub spec fn is_first_too_large(item: Size, windows: [Window], unavailable: [Int]) -> Bool {

@@ -118,10 +118,9 @@ pub fn plan(windows: [Window], booked: [Int] = [], unavailable: [Int] = []) -> P
     result.windows == windows and result.booked == booked and result.unavailable == unavailable
   }
 
-  // No item is given visits without end. Other visits can bring its due days forward, but it never
-  // has more than two for each whole interval in its window, and one more.
+  // No item is given visits without end.
   claim if succeeds {
-    every item in 0..windows.size { visits_received(result.visits, item) <= 20_000_001 }
+    every item in 0..windows.size { visits_received(result.visits, item) <= most_visits_given }
   }
 
   // An item takes the visits that it should, and no more.
@@ -267,7 +266,7 @@ pub fn plan(windows: [Window], booked: [Int] = [], unavailable: [Int] = []) -> P
 
   proof rounds_join_when_due(rounds, visits, windows, unavailable, booked_days, added_days)
   proof plan_is_good(rounds, visits, windows, booked, unavailable)
-  prove every item, window in windows { visits_received(visits, item) <= 20_000_001 } by {
+  prove every item, window in windows { visits_received(visits, item) <= most_visits_given } by {
     visits_are_bounded(visits, item, window, unavailable)
   }
 

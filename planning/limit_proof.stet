@@ -10,14 +10,16 @@ proof fn visits_are_bounded(visits: [Visit], item: Size, window: Window, unavail
     visits_received(visits, item) == visits_due(window, unavailable)
   }
 
-  claim visits_received(visits, item) <= 20_000_001
+  claim visits_received(visits, item) <= most_visits_given
 
   spec days = visits.map(visit => visit.day)
   if window.interval is some(interval) and can_be_served(window, unavailable) {
     prove every when_due: List<Int> {
-      if runs.are_joined_when_due(when_due, window, days) { when_due.size <= 20_000_001 }
+      if runs.are_joined_when_due(when_due, window, days) { when_due.size <= most_visits_given }
     } by {
-      pairs_pass_intervals(when_due, 10_000_001, window, interval, days)
+      // Any more would make one pair more than the limit, and the window hasn't that many
+      // intervals.
+      pairs_pass_intervals(when_due, visit_limit + 1, window, interval, days)
     }
   }
 }
