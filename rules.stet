@@ -1,6 +1,6 @@
-// The words in which `plan` states its guarantees. They're defined from the caller's own lists, and
-// use none of the planner's code. planning/runs.stet has the terms for runs of days, such as
-// `keeps_interval`, and planning/closures.stet has `is_earliest`.
+// The words in which the claims on `plan`, Plan and its methods state their guarantees. They use
+// none of the planner's code. They build on smaller terms that the modules in planning/ share, such
+// as those for sets of days in counting.stet, and for runs of days in runs.stet.
 part of visits
 
 pub spec fn is_inside(day: Int, window: Window) -> Bool { window.first <= day <= window.last }
@@ -311,4 +311,56 @@ pub spec fn have_same_counts(after: [Visit], before: [Visit]) -> Bool {
     and every item: Size {
       visits_received(after, item) == visits_received(before, item)
     }
+}
+
+// The terms from here on are for the claims on Plan that read its private fields.
+
+// The taken days are the unavailable ones and those that have a visit.
+spec fn are_taken_days(taken_days: [Int], visits: [Visit], unavailable: [Int]) -> Bool {
+  every day: Int {
+    taken_days.has(day) == (unavailable.has(day) or any other in visits { other.day == day })
+  }
+}
+
+spec fn fits_leeway(day: Int, visit: Visit, taken_days: [Int]) -> Bool {
+  day == visit.day
+    or (visit.leeway.earliest <= day <= visit.leeway.latest and not taken_days.has(day))
+}
+
+// The leeway's ends are the first and last days that the visit could be on, and it could be on any
+// day between them that isn't taken.
+spec fn has_right_leeway(
+  visit: Visit,
+  visits: [Visit],
+  windows: [Window],
+  unavailable: [Int],
+  taken_days: [Int],
+) -> Bool {
+  visit.leeway.earliest <= visit.day <= visit.leeway.latest
+    and could_be_on(visit.leeway.earliest, visit, visits, windows, unavailable)
+    and could_be_on(visit.leeway.latest, visit, visits, windows, unavailable)
+    and every day: Int {
+      fits_leeway(day, visit, taken_days) == could_be_on(day, visit, visits, windows, unavailable)
+    }
+}
+
+spec fn are_overlaps(overlaps: [Span], visits: [Visit], windows: [Window]) -> Bool {
+  overlaps.size == visits.size and every at, visit in visits {
+    leeway_module.is_overlap(overlaps[at], visit.members, windows)
+  }
+}
+
+spec fn fit_windows(rounds: Rounds, windows: [Window]) -> Bool {
+  every item, round in rounds {
+    item < windows.size and round.window == windows[item] and intervals.is_sound(round)
+  }
+}
+
+// There's a round for just the served items that have intervals, with the days of their visits.
+spec fn are_rounds(rounds: Rounds, visits: [Visit], windows: [Window], unavailable: [Int]) -> Bool {
+  fit_windows(rounds, windows)
+    and (every item, window in windows {
+      rounds.has(item) == has_interval_to_keep(window, unavailable)
+    })
+    and every item, round in rounds { round.days == days_of(item, visits) }
 }

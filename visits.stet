@@ -11,7 +11,7 @@ must not panic
 import ./planning/choosing
 import ./planning/closures
 import ./planning/counting {
-  are_distinct, free_within, is_ascending, is_moved, is_never_ahead, made_by, within,
+  are_distinct, are_same_days, free_within, is_ascending, is_moved, is_never_ahead, made_by, within,
 }
 import ./planning/day_list
 import ./planning/grouping

@@ -16,6 +16,11 @@ pub spec fn are_disjoint(days: [Int], others: [Int]) -> Bool {
   every day in days { not others.has(day) }
 }
 
+// Whether the lists have the same days, in any order and however often.
+pub spec fn are_same_days(days: [Int], others: [Int]) -> Bool {
+  (every day in days { others.has(day) }) and every day in others { days.has(day) }
+}
+
 // Whether `after` has the days of `before`, but with `to` in place of `from`.
 pub spec fn is_moved(after: [Int], before: [Int], from: Int, to: Int) -> Bool {
   every day: Int {

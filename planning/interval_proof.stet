@@ -2,10 +2,6 @@
 // visits.
 part of visits
 
-spec fn are_same_days(days: [Int], others: [Int]) -> Bool {
-  (every day in days { others.has(day) }) and every day in others { days.has(day) }
-}
-
 proof fn closed_days_agree(window: Window, closed_days: [Int], unavailable: [Int]) {
   require is_ascending(closed_days), are_same_days(closed_days, unavailable)
   claim needs_module.is_servable(window, closed_days) == can_be_served(window, unavailable)
@@ -111,21 +107,6 @@ proof fn dues_stand_for_intervals(
         == (runs.meets_run(booked_days, end, length) or runs.meets_run(extra, end, length))
     }
   }
-}
-
-spec fn fit_windows(rounds: Rounds, windows: [Window]) -> Bool {
-  every item, round in rounds {
-    item < windows.size and round.window == windows[item] and intervals.is_sound(round)
-  }
-}
-
-// There's a round for just the served items that have intervals, with the days of their visits.
-spec fn are_rounds(rounds: Rounds, visits: [Visit], windows: [Window], unavailable: [Int]) -> Bool {
-  fit_windows(rounds, windows)
-    and (every item, window in windows {
-      rounds.has(item) == has_interval_to_keep(window, unavailable)
-    })
-    and every item, round in rounds { round.days == days_of(item, visits) }
 }
 
 proof fn round_has_its_days(days: [Int], item: Size, visits: [Visit]) {

@@ -2,32 +2,6 @@
 // harmless.
 part of visits
 
-spec fn are_taken_days(taken_days: [Int], visits: [Visit], unavailable: [Int]) -> Bool {
-  every day: Int {
-    taken_days.has(day) == (unavailable.has(day) or any other in visits { other.day == day })
-  }
-}
-
-spec fn fits_leeway(day: Int, visit: Visit, taken_days: [Int]) -> Bool {
-  day == visit.day
-    or (visit.leeway.earliest <= day <= visit.leeway.latest and not taken_days.has(day))
-}
-
-spec fn has_right_leeway(
-  visit: Visit,
-  visits: [Visit],
-  windows: [Window],
-  unavailable: [Int],
-  taken_days: [Int],
-) -> Bool {
-  visit.leeway.earliest <= visit.day <= visit.leeway.latest
-    and could_be_on(visit.leeway.earliest, visit, visits, windows, unavailable)
-    and could_be_on(visit.leeway.latest, visit, visits, windows, unavailable)
-    and every day: Int {
-      fits_leeway(day, visit, taken_days) == could_be_on(day, visit, visits, windows, unavailable)
-    }
-}
-
 proof fn leeway_is_right(
   visit: Visit,
   visits: [Visit],
@@ -83,12 +57,6 @@ proof fn one_move_is_a_joint_move(
     } else {
       runs.more_days_keep_it(days_of(item, visits), days_after_move(item, days, visits), window)
     }
-  }
-}
-
-spec fn are_overlaps(overlaps: [Span], visits: [Visit], windows: [Window]) -> Bool {
-  overlaps.size == visits.size and every at, visit in visits {
-    leeway_module.is_overlap(overlaps[at], visit.members, windows)
   }
 }
 
