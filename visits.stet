@@ -26,12 +26,15 @@ part rules
 
 // A proof's lists and numbers have no limits, so a lemma that relies on one has to `require` it.
 // Otherwise it may be proved here, and not in a program that adds the package.
-part planning/plan_proof
-part planning/interval_proof
+part planning/unserved_proof
+part planning/added_days_proof
+part planning/members_proof
+part planning/leeway_proof
 part planning/limit_proof
-part planning/move_proof
-part planning/moved_plan_proof
 part planning/waiting_proof
+part planning/plan_proof
+part planning/can_move_proof
+part planning/make_move_proof
 
 pub type Window = window_module.Window
 pub type Leeway = leeway_module.Leeway

@@ -16,23 +16,6 @@ spec fn is_real_move(
     and could_be_on(day, visit, visits, windows, unavailable)
 }
 
-spec fn differ_only_in_leeways(after: [Visit], before: [Visit]) -> Bool {
-  after.size == before.size and every at in 0..after.size {
-    after[at].day == before[at].day
-      and after[at].is_booked == before[at].is_booked
-      and after[at].members == before[at].members
-  }
-}
-
-spec fn can_find_leeways(visits: [Visit], overlaps: [Span], rounds: Rounds) -> Bool {
-  overlaps.size == visits.size and every at, visit in visits {
-    overlaps[at].first <= visit.day <= overlaps[at].last and every item in visit.members {
-      rounds.get(item) is not some(round)
-        or (intervals.is_sound(round) and round.days.has(visit.day))
-    }
-  }
-}
-
 proof fn move_is_possible(before: Plan, visit: Visit, day: Int) {
   spec rounds = before.rounds
 
@@ -171,22 +154,6 @@ proof fn rounds_stay_right(
     prove is_ascending(days_of(item, after))
     same_members_sorted(round.days, days_of(item, after), (own, other) => own < other)
   }
-}
-
-proof fn leeways_can_be_found(
-  visits: [Visit],
-  overlaps: [Span],
-  rounds: Rounds,
-  windows: [Window],
-  booked: [Int],
-  unavailable: [Int],
-) {
-  require windows.size <= Size.max_items()
-  require is_good_plan(visits, windows, booked, unavailable)
-  require are_rounds(rounds, visits, windows, unavailable), are_overlaps(overlaps, visits, windows)
-  claim can_find_leeways(visits, overlaps, rounds)
-
-  prove every visit in visits { leeway_module.suits_all(visit.day, visit.members, windows) }
 }
 
 proof fn leeways_change_nothing_else(

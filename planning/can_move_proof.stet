@@ -2,27 +2,6 @@
 // harmless.
 part of visits
 
-proof fn leeway_is_right(
-  visit: Visit,
-  visits: [Visit],
-  windows: [Window],
-  booked: [Int],
-  unavailable: [Int],
-  rounds: Rounds,
-  taken_days: [Int],
-) {
-  require windows.size <= Size.max_items()
-  require is_good_plan(visits, windows, booked, unavailable),
-    are_rounds(rounds, visits, windows, unavailable)
-  require visits.has(visit), has_exact_leeway(visit, windows, rounds, taken_days)
-  require are_taken_days(taken_days, visits, unavailable)
-  claim has_right_leeway(visit, visits, windows, unavailable, taken_days)
-
-  prove every day: Int {
-    fits_leeway(day, visit, taken_days) == could_be_on(day, visit, visits, windows, unavailable)
-  }
-}
-
 proof fn one_move_is_a_joint_move(
   at: Int,
   day: Int,
