@@ -147,6 +147,21 @@ pub spec fn joins_when_due(visits: [Visit], item: Size, window: Window) -> Bool 
   }
 }
 
+// Which visits an item is a member of, in a new plan.
+spec fn takes_right_visits(
+  visits: [Visit],
+  item: Size,
+  window: Window,
+  unavailable: [Int],
+) -> Bool {
+  if has_interval_to_keep(window, unavailable) {
+    joins_when_due(visits, item, window)
+  } else {
+    visits_received(visits, item) == visits_due(window, unavailable)
+      and takes_preferred_visits(visits, item, window)
+  }
+}
+
 pub spec fn describes(entry: Unserved, window: Window, unavailable: [Int]) -> Bool {
   entry.available_days == min(available_days(window, unavailable), 1 << 56)
     and entry.available_days + entry.more_available_days == available_days(window, unavailable)

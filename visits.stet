@@ -23,6 +23,7 @@ import ./planning/runs { keeps_interval }
 import ./planning/window as window_module { Share, Span }
 
 part rules
+part planning/steps
 part planning/visit_list
 
 // A proof's lists and numbers have no limits, so a lemma that relies on one has to `require` it.
@@ -129,14 +130,7 @@ pub fn plan(windows: [Window], booked: [Int] = [], unavailable: [Int] = []) -> P
 
   // An item takes the visits that it should, and no more.
   claim if succeeds {
-    every item, window in windows {
-      if has_interval_to_keep(window, unavailable) {
-        joins_when_due(result.visits, item, window)
-      } else {
-        visits_received(result.visits, item) == visits_due(window, unavailable)
-          and takes_preferred_visits(result.visits, item, window)
-      }
-    }
+    every item, window in windows { takes_right_visits(result.visits, item, window, unavailable) }
   }
 
   claim if succeeds { names_unserved(result.unserved, windows, unavailable) }
@@ -194,107 +188,25 @@ pub fn plan(windows: [Window], booked: [Int] = [], unavailable: [Int] = []) -> P
     every visit in result.visits { visit.leeway.latest == visit.day }
   }
 
-  booked_days = day_list.of(booked)
-  closed_days = day_list.of(unavailable)
-  if booked_days.first_where(day => day_list.has(closed_days, day)) is some(clash) {
-    fail BookedOnUnavailableDay { day: clash }
-  }
+  calendar = Calendar.of(booked, unavailable)
+  needs = divide_needs(windows, calendar)
 
-  prove every window in windows {
-    needs_module.is_servable(window, closed_days) == can_be_served(window, unavailable)
-  } by {
-    closed_days_agree(window, closed_days, unavailable)
-  }
-
-  prove every window in windows {
-    needs_module.is_too_large(window, closed_days) == is_too_large(window, unavailable)
-  }
-
-  needs = needs_module.divide(windows, booked_days, closed_days)
-  proof unserved_are_named(needs.unserved, windows, closed_days, unavailable)
-  blocked_days = day_list.union(booked_days, closed_days)
-  prove every window in needs.added {
-    window.needs <= free_within(blocked_days, window.first, window.last)
-  } by {
-    counting.union_adds_up(blocked_days, booked_days, closed_days, window.first, window.last)
-    counting.disjoint_days_fit(booked_days, closed_days, window.first, window.last)
-  }
-
-  prove are_kept_items(needs.with_intervals, windows, unavailable)
-  first_dues = intervals.first_dues(needs.with_intervals, windows)
-  proof dues_can_be_kept(first_dues, windows, unavailable, booked_days, blocked_days)
-  added_days = choosing.fewest_days(needs.added, first_dues, booked_days, blocked_days)
-  prove asks_for_the_rest(needs.added, windows, booked_days, unavailable)
-  prove every day: Int {
-    blocked_days.has(day) == (booked.has(day) or unavailable.has(day))
-  }
-
-  prove every extra: List<Int> {
-    if would_do(extra, windows, booked, unavailable) {
-      added_days.size <= extra.size and is_never_ahead(added_days, extra)
-    }
-  } by {
-    same_problem(
-      extra, windows, booked, unavailable, needs.added, first_dues, booked_days, blocked_days,
-    )
-  }
-
-  proof same_problem(
-    added_days, windows, booked, unavailable, needs.added, first_dues, booked_days, blocked_days,
-  )
-
+  // Choose the days first, and then which items each of them serves.
+  blocked_days = day_list.union(calendar.booked_days, calendar.closed_days)
+  added_days = days_to_add(windows, needs, calendar, blocked_days)
   taken_days = day_list.union(blocked_days, added_days)
-  prove every day: Int {
-    taken_days.has(day) == (unavailable.has(day) or booked_days.has(day) or added_days.has(day))
-  } by {
-    // One list at a time keeps the search short.
-    prove closed_days.has(day) == unavailable.has(day)
-    counting.union_has(blocked_days, booked_days, closed_days, day)
-    counting.union_has(taken_days, blocked_days, added_days, day)
-  }
-
-  proof kept_items_are_served(
-    needs.with_intervals, windows, booked, unavailable, booked_days, added_days,
-  )
-  rounds = joining.rounds_for(needs.with_intervals, windows, booked_days, added_days)
-  visits = all_visits(windows, needs, rounds, booked_days, added_days, taken_days)
-  prove are_rounds(rounds, visits, windows, unavailable)
-  prove every item, window in windows {
-    if not has_interval_to_keep(window, unavailable) {
-      visits_received(visits, item) == visits_due(window, unavailable)
-        and takes_preferred_visits(visits, item, window)
-    }
-  } by {
-    booked_then_latest(visits, needs, rounds, booked_days, added_days, windows, item)
-  }
-
-  proof rounds_join_when_due(rounds, visits, windows, unavailable, booked_days, added_days)
-  proof plan_is_good(rounds, visits, windows, booked, unavailable)
-  prove every item, window in windows { visits_received(visits, item) <= most_visits_given } by {
-    visits_are_bounded(visits, item, window, unavailable)
-  }
-
-  prove are_taken_days(taken_days, visits, unavailable)
-
-  prove every visit in visits {
-    has_right_leeway(visit, visits, windows, unavailable, taken_days)
-  } by {
-    leeway_is_right(visit, visits, windows, booked, unavailable, rounds, taken_days)
-  }
-
-  prove every at, visit in visits {
-    if not visit.is_booked {
-      not visit.members.is_empty() and visit.leeway.latest == visit.day
-    }
-  } by {
-    cannot_wait(at, visits, windows, booked, unavailable, added_days)
-  }
-
+  rounds = make_rounds(windows, needs, calendar, added_days)
+  visits = all_visits(windows, needs, rounds, calendar.booked_days, added_days, taken_days)
   overlaps = overlaps_of(visits, windows)
+
+  proof new_visits_keep_rules(visits, windows, calendar, needs, rounds, added_days)
+  proof new_leeways_are_right(
+    visits, windows, calendar, rounds, added_days, blocked_days, taken_days,
+  )
   Plan {
     visits,
     unserved: needs.unserved,
-    closed_days,
+    closed_days: calendar.closed_days,
     taken_days,
     overlaps,
     rounds,

@@ -24,6 +24,50 @@ spec fn are_kept_items(items: [Size], windows: [Window], unavailable: [Int]) -> 
     }
 }
 
+// Whether each item takes what it's due from the bookings first, and asks for the rest to be added.
+spec fn are_right_needs(needs: Needs, windows: [Window], calendar: Calendar) -> Bool {
+  are_kept_items(needs.with_intervals, windows, calendar.unavailable)
+    and asks_for_the_rest(needs.added, windows, calendar.booked_days, calendar.unavailable)
+    and are_shares_of(needs.booked, windows)
+    and every item, window in windows {
+      needs.booked[item].needs + needs.added[item].needs == visits_due(window, calendar.unavailable)
+    }
+}
+
+spec fn are_blocked_days(days: [Int], calendar: Calendar) -> Bool {
+  is_ascending(days) and counting.is_union(days, calendar.booked_days, calendar.closed_days)
+}
+
+// Whether these days would do, and no others that would are fewer, or put a visit off for longer.
+spec fn is_best_choice(days: [Int], windows: [Window], booked: [Int], unavailable: [Int]) -> Bool {
+  would_do(days, windows, booked, unavailable) and every extra: List<Int> {
+    if would_do(extra, windows, booked, unavailable) {
+      days.size <= extra.size and is_never_ahead(days, extra)
+    }
+  }
+}
+
+proof fn shares_can_be_met(
+  needs: Needs,
+  windows: [Window],
+  calendar: Calendar,
+  blocked_days: [Int],
+) {
+  spec booked_days = calendar.booked_days
+  spec closed_days = calendar.closed_days
+
+  require windows.size <= Size.max_items()
+  require are_right_needs(needs, windows, calendar), are_blocked_days(blocked_days, calendar)
+
+  claim every share in needs.added {
+    share.needs <= free_within(blocked_days, share.first, share.last)
+  } by {
+    free_days_are_available(closed_days, calendar.unavailable, share.first, share.last)
+    counting.union_adds_up(blocked_days, booked_days, closed_days, share.first, share.last)
+    counting.disjoint_days_fit(booked_days, closed_days, share.first, share.last)
+  }
+}
+
 spec fn are_first_dues(dues: [Due], windows: [Window], unavailable: [Int]) -> Bool {
   (every due in dues {
     any window in windows {

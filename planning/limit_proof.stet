@@ -4,11 +4,7 @@ part of visits
 
 proof fn visits_are_bounded(visits: [Visit], item: Size, window: Window, unavailable: [Int]) {
   require not is_too_large(window, unavailable)
-  require if has_interval_to_keep(window, unavailable) {
-    joins_when_due(visits, item, window)
-  } else {
-    visits_received(visits, item) == visits_due(window, unavailable)
-  }
+  require takes_right_visits(visits, item, window, unavailable)
 
   claim visits_received(visits, item) <= most_visits_given
 

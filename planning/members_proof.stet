@@ -34,6 +34,58 @@ spec fn has_its_share(
   }
 }
 
+// There's a round for just the served items that have intervals, with the days that each should
+// join.
+spec fn are_right_rounds(
+  rounds: Rounds,
+  windows: [Window],
+  calendar: Calendar,
+  added_days: [Int],
+) -> Bool {
+  fit_windows(rounds, windows)
+    and (every item, window in windows {
+      rounds.has(item) == has_interval_to_keep(window, calendar.unavailable)
+    })
+    and every _, round in rounds {
+      joining.are_right_days(round.days, round.window, calendar.booked_days, added_days)
+    }
+}
+
+// There's one visit on each booked or added day, and no other.
+spec fn are_visits_on(visits: [Visit], booked_days: [Int], added_days: [Int]) -> Bool {
+  has_one_visit_a_day(visits)
+    and (every visit in visits {
+      visit.is_booked == booked_days.has(visit.day) and visit.is_booked != added_days.has(visit.day)
+    })
+    and (every day in booked_days {
+      any visit in visits { visit.day == day }
+    })
+    and every day in added_days {
+      any visit in visits { visit.day == day }
+    }
+}
+
+// Each item is a member on the days of its round, or if it has none, on as many as its shares need.
+spec fn follow_shares(
+  visits: [Visit],
+  windows: [Window],
+  needs: Needs,
+  rounds: Rounds,
+  booked_days: [Int],
+  added_days: [Int],
+) -> Bool {
+  are_shares_of(needs.booked, windows)
+    and are_shares_of(needs.added, windows)
+    and (every visit in visits {
+      suits_members(visit, windows) and has_its_share(visit, needs, rounds, booked_days, added_days)
+    })
+    and (every item, round in rounds { round.days == days_of(item, visits) })
+    and every item in 0..windows.size {
+      rounds.has(item)
+        or visits_received(visits, item) == needs.booked[item].needs + needs.added[item].needs
+    }
+}
+
 // An item that needs an added visit uses every booked one in its window. Among visits of one kind,
 // a later day has fewer after it, so it's among the latest if an earlier one is.
 proof fn booked_then_latest(
@@ -112,21 +164,10 @@ proof fn rounds_join_when_due(
   added_days: [Int],
 ) {
   require windows.size <= Size.max_items()
-  require are_rounds(rounds, visits, windows, unavailable), has_one_visit_a_day(visits)
+  require are_rounds(rounds, visits, windows, unavailable),
+    are_visits_on(visits, booked_days, added_days)
   require every _, round in rounds {
     joining.are_right_days(round.days, round.window, booked_days, added_days)
-  }
-
-  require every visit in visits {
-    visit.is_booked == booked_days.has(visit.day) and visit.is_booked != added_days.has(visit.day)
-  }
-
-  require every day in booked_days {
-    any visit in visits { visit.day == day }
-  }
-
-  require every day in added_days {
-    any visit in visits { visit.day == day }
   }
 
   claim every item, window in windows {

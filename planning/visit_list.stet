@@ -20,36 +20,20 @@ fn all_visits(
     every day in round.days { booked_days.has(day) or added_days.has(day) }
   }
 
-  claim has_one_visit_a_day(result)
-  claim every item, round in rounds { round.days == days_of(item, result) } by {
-    round_has_its_days(round.days, item, result)
-  }
-
-  claim every visit in result {
-    visit.is_booked == booked_days.has(visit.day) and visit.is_booked != added_days.has(visit.day)
-  }
-
-  claim every day in booked_days {
-    any visit in result { visit.day == day }
-  }
-
-  claim every day in added_days {
-    any visit in result { visit.day == day }
-  }
-
+  claim are_visits_on(result, booked_days, added_days)
+  claim follow_shares(result, windows, needs, rounds, booked_days, added_days)
   claim result.count(visit => not visit.is_booked) == added_days.size
   claim every date: Int { added_by(result, date) == made_by(added_days, date) }
-  claim every visit in result { suits_members(visit, windows) }
-  claim every visit in result { has_its_share(visit, needs, rounds, booked_days, added_days) }
   claim every visit in result { has_exact_leeway(visit, windows, rounds, taken_days) }
-  claim every item in 0..windows.size {
-    rounds.has(item)
-      or visits_received(result, item) == needs.booked[item].needs + needs.added[item].needs
-  }
 
   var visits = visits_on(booked_days, windows, needs.booked, rounds, taken_days, is_booked: true)
   visits.append(visits_on(added_days, windows, needs.added, rounds, taken_days, is_booked: false))
   visits.sort_by_int(visit => visit.day)
+  prove are_visits_on(visits, booked_days, added_days)
+  prove every item, round in rounds { round.days == days_of(item, visits) } by {
+    round_has_its_days(round.days, item, visits)
+  }
+
   visits
 }
 
