@@ -196,8 +196,8 @@ pub fn plan(windows: [Window], booked: [Int] = [], unavailable: [Int] = []) -> P
   added_days = days_to_add(windows, needs, calendar, blocked_days)
   taken_days = day_list.union(blocked_days, added_days)
   rounds = make_rounds(windows, needs, calendar, added_days)
-  visits = all_visits(windows, needs, rounds, calendar.booked_days, added_days, taken_days)
-  overlaps = overlaps_of(visits, windows)
+  (visits, overlaps) =
+    all_visits(windows, needs, rounds, calendar.booked_days, added_days, taken_days)
 
   proof new_visits_keep_rules(visits, windows, calendar, needs, rounds, added_days)
   proof new_leeways_are_right(
@@ -318,8 +318,9 @@ pub fn Plan.move(self, visit: Visit, day: Int) -> Plan fails MoveRefused {
   intervals.move_visit(edit rounds, visit.members, visit.day, day)
   proof move_keeps_rules(self, visit, day, visits, overlaps, rounds, taken_days)
 
+  // A move frees one day and takes another, which can change the leeway of any added visit.
   spec unrenewed = visits
-  renew_leeways(edit visits, overlaps, rounds, taken_days)
+  set_leeways(edit visits, overlaps, rounds, taken_days)
   proof leeways_change_nothing_else(visits, unrenewed, @visits, visit.day, day, overlaps, @windows)
   proof move_keeps_rules(self, visit, day, visits, overlaps, rounds, taken_days)
   prove every own in visits {

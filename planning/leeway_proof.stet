@@ -15,12 +15,10 @@ proof fn leeways_can_be_found(
   overlaps: [Span],
   rounds: Rounds,
   windows: [Window],
-  booked: [Int],
-  unavailable: [Int],
 ) {
-  require windows.size <= Size.max_items()
-  require is_good_plan(visits, windows, booked, unavailable)
-  require are_rounds(rounds, visits, windows, unavailable), are_overlaps(overlaps, visits, windows)
+  require are_overlaps(overlaps, visits, windows), fit_windows(rounds, windows)
+  require every visit in visits { suits_members(visit, windows) }
+  require every item, round in rounds { round.days == days_of(item, visits) }
   claim can_find_leeways(visits, overlaps, rounds)
 
   prove every visit in visits { leeway_module.suits_all(visit.day, visit.members, windows) }
@@ -65,5 +63,15 @@ spec fn differ_only_in_leeways(after: [Visit], before: [Visit]) -> Bool {
     after[at].day == before[at].day
       and after[at].is_booked == before[at].is_booked
       and after[at].members == before[at].members
+  }
+}
+
+proof fn leeways_leave_days_alone(after: [Visit], before: [Visit]) {
+  require differ_only_in_leeways(after, before)
+  decreases after.size
+  claim every item: Size { days_of(item, after) == days_of(item, before) }
+
+  if after.size > 0 {
+    leeways_leave_days_alone(after[..after.size - 1], before[..before.size - 1])
   }
 }

@@ -67,7 +67,7 @@ proof fn move_keeps_rules(
   rounds_stay_right(
     rounds, before.rounds, visits, visit, day, before.visits, windows, booked, unavailable,
   )
-  leeways_can_be_found(visits, overlaps, rounds, windows, booked, unavailable)
+  leeways_can_be_found(visits, overlaps, rounds, windows)
 }
 
 proof fn item_days_follow(item: Size, after: [Visit], visit: Visit, day: Int, before: [Visit]) {
