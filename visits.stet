@@ -321,14 +321,7 @@ pub fn Plan.move(self, visit: Visit, day: Int) -> Plan fails MoveRefused {
   // A move frees one day and takes another, which can change the leeway of any added visit.
   spec unrenewed = visits
   set_leeways(edit visits, overlaps, rounds, taken_days)
-  proof leeways_change_nothing_else(visits, unrenewed, @visits, visit.day, day, overlaps, @windows)
-  proof move_keeps_rules(self, visit, day, visits, overlaps, rounds, taken_days)
-  prove every own in visits {
-    has_right_leeway(own, visits, @windows, @unavailable, taken_days)
-  } by {
-    leeway_is_right(own, visits, @windows, @booked, @unavailable, rounds, taken_days)
-  }
-
+  proof renewing_keeps_rules(self, visit, day, visits, unrenewed, overlaps, rounds, taken_days)
   Plan {
     visits,
     unserved: @unserved,

@@ -70,6 +70,46 @@ proof fn move_keeps_rules(
   leeways_can_be_found(visits, overlaps, rounds, windows)
 }
 
+// What `move_keeps_rules` showed of the `unrenewed` visits still holds once their leeways are set,
+// and then those are right too.
+proof fn renewing_keeps_rules(
+  before: Plan,
+  visit: Visit,
+  day: Int,
+  visits: [Visit],
+  unrenewed: [Visit],
+  overlaps: [Span],
+  rounds: Rounds,
+  taken_days: [Int],
+) {
+  spec windows = before.windows
+  spec booked = before.booked
+  spec unavailable = before.unavailable
+
+  require are_same_visits(unrenewed, before.visits, visit.day, day)
+  require is_good_plan(unrenewed, windows, booked, unavailable)
+  require are_rounds(rounds, unrenewed, windows, unavailable),
+    are_overlaps(overlaps, unrenewed, windows)
+  require are_taken_days(taken_days, unrenewed, unavailable)
+  require differ_only_in_leeways(visits, unrenewed)
+  require every own in visits { has_exact_leeway(own, windows, rounds, taken_days) }
+
+  claim are_same_visits(visits, before.visits, visit.day, day)
+  claim is_good_plan(visits, windows, booked, unavailable)
+  claim are_rounds(rounds, visits, windows, unavailable) and are_overlaps(overlaps, visits, windows)
+  claim are_taken_days(taken_days, visits, unavailable)
+  claim every own in visits {
+    has_right_leeway(own, visits, windows, unavailable, taken_days)
+  } by {
+    leeway_is_right(own, visits, windows, booked, unavailable, rounds, taken_days)
+  }
+
+  leeways_leave_days_alone(visits, unrenewed)
+  prove is_good_plan(visits, windows, booked, unavailable)
+  prove are_rounds(rounds, visits, windows, unavailable)
+  prove are_taken_days(taken_days, visits, unavailable)
+}
+
 proof fn item_days_follow(item: Size, after: [Visit], visit: Visit, day: Int, before: [Visit]) {
   require has_one_visit_a_day(before),
     before.has(visit),
@@ -154,19 +194,4 @@ proof fn rounds_stay_right(
     prove is_ascending(days_of(item, after))
     same_members_sorted(round.days, days_of(item, after), (own, other) => own < other)
   }
-}
-
-proof fn leeways_change_nothing_else(
-  renewed: [Visit],
-  after: [Visit],
-  before: [Visit],
-  from: Int,
-  to: Int,
-  overlaps: [Span],
-  windows: [Window],
-) {
-  require differ_only_in_leeways(renewed, after), are_same_visits(after, before, from, to)
-  require has_one_visit_a_day(after), are_overlaps(overlaps, after, windows)
-  claim are_same_visits(renewed, before, from, to)
-  claim has_one_visit_a_day(renewed) and are_overlaps(overlaps, renewed, windows)
 }
