@@ -1,14 +1,16 @@
 # visits
 
-A Stet package that chooses the fewest visits that fall inside every item's window of acceptable
-days. Give it the windows, the visits that are already booked and the days that are unavailable. It
-returns each visit's day, the items that it serves and how far it can slide, and names the items
-that can't be served. An item may also have a longest interval between its visits, and a visit
-can be moved to any day that the plan allows.
+Every machine in a building has a window of days in which it may be serviced, and each visit costs a
+call-out fee. This Stet package chooses the fewest visits that serve them all.
 
-## Using it
+You give it a window for each item, the days that are already booked and the days that are
+unavailable. It returns a plan, which lists the visits and names any item that can't be served. If a
+customer then asks for another day, the plan can move the visit, or refuse if that would do harm.
 
-Add the package to your project with `stet add PATH/TO/THIS/FOLDER local/visits`.
+## Making a plan and a move
+
+Add the package to your project with `stet add PATH/TO/THIS/FOLDER local/visits`. Then put this
+program in src/main.stet, and run it with `stet run`.
 
 ```stet
 import local/visits { Window }
@@ -48,156 +50,156 @@ can't serve: fan
 after the move: [3, 10, 19]
 ```
 
-A day is any Int, and an item is known by its position in `windows`.
-[demo/main.stet](demo/main.stet) does the same with calendar dates. Build it with
-`stet build demo/main.stet -o tmp/demo`.
+### The plan
 
-| Name | What it is |
-|-|-|
-| `Window { first, last, needs, interval }` | The days on which an item may be served, both ends included, how many visits it needs, which is 1 by default, and its longest interval in days, if it has one. |
-| `plan(windows, booked, unavailable)` | Makes a `Plan`. The last two lists are optional and may be in any order, and a repeated day counts once. It fails with `BookedOnUnavailableDay { day }` if a day is in both, or else with `ItemTooLarge { item }` if an item calls for more than 10,000,000 visits. |
-| `plan.visits` | All the visits, booked and added, by day. Each has `day`, `is_booked`, `members` and `leeway`. |
-| `plan.unserved` | Each `item` whose window has too few available days, or whose interval can't be kept, with its `available_days` and any `closure`. The count stops at 2^56, and any days beyond that are in `more_available_days`. |
-| `plan.added_count()` | How many visits are left to book. |
-| `plan.can_move(visit, day)` | Whether the visit could be on that day and serve the same items, intervals included, if no other moves. It's false for a visit that isn't in `plan.visits`, such as one from an earlier plan that has since changed. |
-| `plan.can_move_all(days)` | Whether the visits could all move at once, each to the day at its position in `days`. Give one that stays its own day. |
-| `plan.move(visit, day)` | A new `Plan` that has the visit on that day. It fails with `MoveRefused { visit_day, asked_day, is_out_of_date }` if `can_move` says no. |
+A day is any Int. [demo/main.stet](demo/main.stet) shows how to use calendar dates, and
+`stet run demo/main.stet` runs it.
 
-**Intervals.** "At least every 91 days" is `Window { first: 0, last: 364, needs: 4, interval: 91 }`.
-Every run of 91 days inside the window then holds one of the item's visits, and unavailable days
-count as days. `needs` becomes a minimum, even if it's 0.
+A `Window` runs from its `first` day to its `last`, and includes both, as `window.has(day)` tells
+you. Its item needs one visit, unless you set `needs`. An item is known by its window's position in
+the list. The `booked` and `unavailable` lists are optional and may be in any order, and a repeated
+day counts once.
 
-The item is first due on its window's 91st day. It joins the latest visit on or before that, booked
-or added, and is next due 91 days after that visit, until its window ends. If it needs more visits
-than that, it takes booked ones first and then the latest, as any item does.
+`plan.visits` lists the booked and the added visits by day, and `plan.added_count()` says how many
+are left to book. Each visit has its `day`, whether it `is_booked`, and its `members`, which are the
+items that it serves. Its `leeway` has the `earliest` and the `latest` day that it could move to. A
+booked visit never moves, and a new plan puts each added visit as late as it can be.
 
-It's unserved if its window holds 91 unavailable days in a row. Its entry's `closure` then has the
-`first` and `last` day of the earliest such closure, cut to the window, so that you can split the
-window there. An interval below 1 leaves its item unserved, with no closure.
+`plan.unserved` names each `item` that can't be served, with the `available_days` in its window.
 
-**Leeway** is the `earliest` and `latest` day on which a visit could serve the same items and keep
-their intervals, with the other visits left where they are. A day between the two may be unavailable
-or have another visit, so ask `can_move`. In a new plan, each added visit is as late as it can be,
-so its room to slide is all earlier. A booked visit has none.
+Planning fails with `BookedOnUnavailableDay { day }` if a day is in both lists, or else with
+`ItemTooLarge { item }` if one item calls for more than 10,000,000 visits.
 
-**Making a move** gives you a plan like any other, except that its visits need not be as late as
-they can be. Every other visit keeps its day, every visit keeps its members, and the moved one is
-still an added one. The plan that you started from stays as it was, so keep it to go back.
+### A move
 
-Take the visit for your next question or move from the new plan. The visits are listed by day again,
-and a move can change any added visit's leeway. A `Visit` whose day or leeway is out of date is
-refused, whatever day you ask for, and so is any other that the plan doesn't have. The refusal's
-`is_out_of_date` is then true, and it reads "the visit on day 19 is out of date, or from another
-plan". The day may be fine, so ask again with the plan's own visit.
+`plan.can_move(visit, day)` says whether a visit could serve the same items on another day. Ask it
+even for a day inside the leeway, since that day may be unavailable or have another visit.
 
-**To move several visits at once, ask `can_move_all`.** Leeways can overlap. If a window from 1 to 9
-needs two visits, `can_move` allows each of them day 5, but moving both would leave the item one
-visit. So `plan.can_move_all([5, 5])` is false, and `plan.can_move_all([4, 5])` is true.
+`plan.move(visit, day)` returns a new plan that has the visit on that day, and leaves the first plan
+as it was. If `can_move` says no, it fails with
+`MoveRefused { visit_day, asked_day, is_out_of_date }`. A move can change the order of the visits
+and their leeways, so take the visit for your next move from the new plan.
 
-**Moves that `can_move_all` allows are safe only when all of them are made.** A visit may take a day
-that another is leaving, pass another, or go outside its own leeway. Give that window an interval of
-5, and its visits are on days 5 and 9. They may move together to 3 and 8, but if only the first
-moves, the item has no visit from day 4 to day 8.
+### Planning again
 
-**The limit.** An item that could be served is too large if it needs more than 10,000,000 visits, or
-if its window's days, divided by its interval and rounded down, are more than 10,000,000. `plan`
-then fails before it works out any visits, and names the first such item. So for "every 91 days
-until further notice", end the window where you'll plan again. An item that can't be served is just
-unserved, whatever its size.
+If a window, a booking or a closure changes, make a new plan. It knows nothing of your moves, so
+pass the days that you've promised as `booked`. That keeps those days, though items may change
+visits.
 
-The limit is for each item, and not for their total, so many large items can still fill memory. An
-item that's within it may also get up to twice as many visits, if closures or other visits bring its
-due days forward.
+### Intervals
 
-**Size.** Time and memory grow with the lists and with the visits that items are given, and not with
-the windows' widths or the intervals' lengths. A million windows take about a second, or five if
-they all have intervals. An item that's given ten million visits takes about 1.7 GB. A move copies
-the plan and works out every leeway again, which takes up to about as long as making the plan did.
-
-**Releasing your program** takes just `stet release`, which proves some of the package's claims
-again, in about 20 seconds. Your own claims can rely on the package's, so long as your program calls
-the functions that they name. But Stet doesn't carry over the proofs that the package never panics
-and always ends. So code that calls it can say `must only panic explicitly`, but not
-`must not panic`, `must terminate`, or a claim of either.
+An item can also have a longest `interval` between visits. Write "at least every 91 days" as
+`Window { first: 0, last: 364, needs: 4, interval: 91 }`. Every run of 91 days inside the window
+then holds one of the item's visits, and unavailable days count as days. `needs` becomes a minimum.
 
 ## What's proved
 
-These hold for every input. The claims are in visits.stet, and their terms are in rules.stet,
-planning/runs.stet, planning/closures.stet and planning/move_proof.stet.
+These rules hold for every input, and none depends on a check at run time. The claims are in
+visits.stet, and rules.stet defines their terms.
 
-Of a new plan:
+In every plan, whether it's new or comes from any number of moves:
 
-- An item is named in `unserved` exactly when its window has too few available days, its window has
-  as many unavailable days in a row as its interval, or its interval is below 1. No choice of days
-  could have served it, and it gets no visits. Its entry has the right `available_days` and
-  `closure`.
-- Every other item gets at least the visits that it needs, on different days inside its window, and
+- Every served item has at least the visits that it needs, on different days inside its window, and
   is never overdue there.
+- No visit is on an unavailable day, and every booked visit is on its own day. The visits are listed
+  by day, one to a day.
+- No choice of days serves the same items with fewer added visits.
+- An item is named in `unserved` exactly when no choice of days could serve it. It gets no visits,
+  and its entry has the right `available_days` and `closure`.
+- A visit's leeway runs from the first to the last day that `can_move` allows it.
+
+In a new plan:
+
+- Each added visit serves at least one item, and is as late as it can be. No other choice of days
+  has a later first added visit, or a later second, and so on.
 - An item with no interval gets exactly the visits that it needs. It takes booked ones before added
   ones, and later ones before earlier ones.
-- An item with an interval joins the latest visit on or before each day that it's due. If it still
-  needs more, it takes just that many, choosing as an item with no interval does.
-- No visit is on an unavailable day.
-- Every booked visit is in the plan, on its own day.
-- No choice of days serves the same items, intervals included, with fewer added visits. Every added
-  visit serves at least one item.
-- Each added visit is as late as it can be. No choice of days that serves the same items has a later
-  first added visit, or a later second, and so on. No visit has room to slide later.
-- `plan` fails exactly when a booked day is unavailable, or an item that could be served is too
-  large. It names the earliest such day, or if there's none, the first such item. Otherwise it
-  returns a plan, and never panics or loops forever, as long as memory lasts.
+- An item with an interval joins the latest visit on or before each day that it's due. If it needs
+  more, it takes just that many, choosing as any other item does.
 - No item gets more than 20,000,001 visits.
 
-Of every plan, whether it's new or comes from any number of moves:
+When you ask for a move:
 
-- The visits are listed by day, one to a day. None is on an unavailable day, and every booked one is
-  on its own day. Every served item has at least the visits that it needs inside its window, and is
-  never overdue there.
-- `can_move` lets any of the plan's visits stay on its own day, and never lets a booked one leave
-  it. An added visit may go to another day exactly when that day is available, has no visit, is
-  inside every member's window and keeps every member's interval.
-- A visit's leeway runs from the first to the last day that `can_move` allows it.
-- `can_move` refuses a `Visit` that isn't equal to one of the plan's, even if only its leeway
-  differs.
-- `can_move_all` is true exactly when each visit has a day, no two have the same, no booked visit
-  moves, none is on an unavailable day, each is inside its members' windows, and every served item's
-  interval is kept.
-- After one move that `can_move` allows, or all of those that `can_move_all` does, every served item
-  still has all its visits on different days inside its window, and is never overdue there. No visit
-  is on an unavailable day, and no booked one has moved.
-- `move` fails exactly when `can_move` says no, and gives the visit's day and the day that was asked
-  for. Otherwise it returns a plan, and never panics or loops forever, as long as memory lasts.
-- A refusal's `is_out_of_date` is true exactly when the plan doesn't have the visit. If it's false,
-  the visit really couldn't be on that day.
-- After `move`, the visit is on the new day and every other is on its old one. Each keeps its
-  members, and stays booked or added. The unserved entries are the same, and so is the number of
-  added visits, which is therefore still the fewest. A move to the visit's own day changes nothing.
+- `can_move` lets each of the plan's visits stay where it is. It lets an added one go to another day
+  exactly when that day is available, has no visit, is inside every member's window and keeps every
+  member's interval. It refuses everything else.
+- `can_move_all`, which is described below, lets several visits move at once exactly when no two
+  would share a day, no booked one moves, and every day is available, is inside its visit's members'
+  windows and keeps their intervals.
+- A move that either allows never costs an item a visit or makes it overdue.
+- `move` changes that visit's day, and no other's. Every visit keeps its members and stays booked or
+  added, and the unserved entries stay the same. A move to the visit's own day changes nothing.
 
-### Where the proofs stop
+When a call fails:
 
-- If a window, a booking or a closure changes, you have to make a new plan. It has none of your
-  moves, and may put visits and items on other days than you've promised.
-- Only `move` records a move. If you've agreed to others, include them each time that you ask
-  `can_move_all`.
-- Nothing is promised if only some of the moves that `can_move_all` allowed are made. `move`
-  makes one at a time, so it may refuse a step of a set that `can_move_all` allows, such as a swap.
-- Moves are judged with each visit's members unchanged. One that's refused might do if items changed
-  visits.
-- Nothing is proved about time or memory.
+- `plan` fails exactly when a booked day is unavailable, or an item that could be served is too
+  large. It names the earliest such day, or if there's none, the first such item.
+- `move` fails exactly when `can_move` says no, and gives both days. It says that the visit is out
+  of date exactly when the plan doesn't have it.
+- Neither ever panics or loops forever, as long as memory lasts.
 
 ## What's only tested
 
-- Speed. test/large.stet plans inputs of a million windows or days, with and without intervals,
-  checks the answers, asks about each visit's moves and makes one. It fails if one of those steps
-  takes over 20 seconds, or if the move takes 2 seconds more than twice as long as the plan did.
-  It also plans an item that's just within the limit, and sees that one beyond it fails at once.
-- `Window.has`, the failures' messages and the demo's output, by examples.
-- That a program which adds the package can be released. The scripts test/release_*.sh release four
-  from a fresh start, among them the example above. slow/any_importer.sh, which is run by hand, has
-  Stet prove every claim as it would for any importer.
+- Time and memory aren't proved. test/large.stet plans a million windows or days in many shapes,
+  makes a move in each plan, and fails if a step takes over 20 seconds.
+- Examples check `Window.has`, the wording of the failures and the demo's output.
+- The scripts test/release_*.sh check that programs which add the package can be released. One of
+  them runs the example above, and compares what it prints.
 
-In case a claim is worded wrongly, the tests also compare thousands of plans on a calendar of 8 days
-with a search through every set of days, and hundreds on one of 200 days with a planner that walks
-it a day at a time. Both run with and without intervals, and go on through a chain of moves.
+In case a claim is worded wrongly, the tests also compare thousands of plans and moves with slow,
+plain planners, on calendars of 8 and 200 days.
 
-No rule depends on a check at run time.
+## Fine points
+
+### Moving several visits at once
+
+Leeways can overlap. If a window from 1 to 9 needs two visits, `can_move` allows each of them day 5,
+but they can't both have it. `plan.can_move_all(days)` judges the moves together. It takes a day for
+each visit in order, so give one that stays its own day. Here `[5, 5]` is refused and `[4, 5]` is
+allowed.
+
+A visit may then take a day that another is leaving, or go outside its own leeway. So **these moves
+are safe only when all of them are made.** Only `move` records a move, and it makes one at a time,
+so it may refuse a step of an allowed set, such as a swap. If you've agreed to moves that aren't
+recorded, include them each time that you ask.
+
+### Refused moves
+
+Moves are judged with each visit's members unchanged, so one that's refused might do if items
+changed visits.
+
+A `Visit` that isn't equal to one of the plan's is refused every day, even if only its leeway
+differs. The refusal's `is_out_of_date` is then true. The day may be fine, so ask again with the
+plan's own visit.
+
+### Due days and closures
+
+With an interval of 91, an item is first due on its window's 91st day, even if `needs` is 0. It's
+next due 91 days after the visit that it joins, and so on until its window ends.
+
+It's unserved if its window holds 91 unavailable days in a row. Its entry's `closure` then has the
+`first` and `last` day of the earliest such closure, cut to the window, so that you can split the
+window there. An interval below 1 always leaves its item unserved, with no closure.
+
+### Limits and speed
+
+An item that could be served is too large if it needs more than 10,000,000 visits, or if its window
+holds more than 10,000,000 whole intervals. `plan` then fails before it works out any visits. So for
+"every 91 days until further notice", end the window where you'll plan again. An item within the
+limit may get up to twice as many visits, if closures or other visits bring its due days forward.
+The total has no limit, so many large items can still fill memory.
+
+An entry's `available_days` stops at 2^56, and any days beyond that are in `more_available_days`.
+
+Time and memory grow with the lists and with the visits that items are given, and not with the
+windows' widths. A million windows take about a second, or five if they all have intervals, and ten
+million visits take about 1.7 GB. A move copies the plan, and can take about as long as making it
+did.
+
+### Releasing your program
+
+`stet release` proves some of the package's claims again, so allow about a minute from a fresh
+start. Your own claims can rely on the package's, so long as your program calls the functions that
+they name. But Stet doesn't carry over the proofs that the package never panics and always ends. So
+code that calls it can say `must only panic explicitly`, but not `must not panic` or
+`must terminate`, and can't claim either.
