@@ -23,11 +23,6 @@ proof fn one_move_is_a_joint_move(
     }
   } by {
     if day != visits[at].day and visits[at].members.has(item) {
-      prove days_after_move(item, days, visits).has(days[at])
-      prove every own in days_of(item, visits) {
-        own == visits[at].day or days_after_move(item, days, visits).has(own)
-      }
-
       runs.more_days_keep_it(
         days_of(item, visits).filter(own => own != visits[at].day) + [day],
         days_after_move(item, days, visits),

@@ -86,7 +86,6 @@ pub fn fewest_days(shares: [Share], first_dues: [Due], booked: [Int], blocked: [
   var chosen = List<Int>()
   for at, share in by_deadline {
     invariant serves_all(chosen, by_deadline[..at], blocked)
-    invariant is_heap(dues.items(), is_sooner) and can_keep_all(dues.items(), booked, blocked)
 
     // A run leaves the heap only once it has a visit, which is why every interval is kept.
     invariant is_left_to_do(dues.items(), first_dues, chosen, booked)

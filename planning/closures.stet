@@ -53,7 +53,6 @@ pub fn starts_by_length(closed: [Int]) -> List<List<Int>> {
 
   var starts = List<List<Int>>(), start = 0
   for at, day in closed {
-    invariant at - start <= starts.size
     invariant if at > 0 {
       closed[at - 1] == closed[start] + (at - 1 - start)
         and starts_closure(closed[start], at - 1 - start, closed)

@@ -56,11 +56,6 @@ pub fn members_by_day(shares: [Share], rounds: Rounds, days: [Int]) -> List<List
   var members = List.filled(days.size, List<Size>())
   for item, share in shares {
     invariant every at, day in days { are_inside(members[at], day, shares, item) }
-    invariant every at, day in days {
-      every done in 0..item {
-        members[at].has(done) == is_member(done, day, shares[done], rounds, days)
-      }
-    }
 
     if rounds.get(item) is some(round) {
       join_on(edit members, item, round.days, days)

@@ -105,9 +105,6 @@ proof fn renewing_keeps_rules(
   }
 
   leeways_leave_days_alone(visits, unrenewed)
-  prove is_good_plan(visits, windows, booked, unavailable)
-  prove are_rounds(rounds, visits, windows, unavailable)
-  prove are_taken_days(taken_days, visits, unavailable)
 }
 
 proof fn item_days_follow(item: Size, after: [Visit], visit: Visit, day: Int, before: [Visit]) {
@@ -180,7 +177,6 @@ proof fn rounds_stay_right(
 
   claim are_rounds(rounds, after, windows, unavailable)
 
-  prove every item: Size { rounds.has(item) == old_rounds.has(item) }
   prove every item, round in rounds {
     item < windows.size
       and round.window == windows[item]

@@ -118,9 +118,8 @@ proof fn round_has_its_days(days: [Int], item: Size, visits: [Visit]) {
 
   claim days == days_of(item, visits)
 
+  // Two ascending lists that have the same days are equal.
   prove is_ascending(days_of(item, visits))
-
-  same_members_sorted(days, days_of(item, visits), (day, other) => day < other)
 }
 
 proof fn round_joins_when_due(

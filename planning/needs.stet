@@ -73,11 +73,6 @@ pub fn divide(windows: [Window], booked_days: [Int], closed_days: [Int]) -> Need
 
   var needs = Needs { booked: [], added: [], with_intervals: [], unserved: [] }
   for item, window in windows {
-    invariant needs.booked.size == item and needs.added.size == item
-    invariant every done in 0..item {
-      is_divided(windows[done], needs.booked[done], needs.added[done], booked_days, closed_days)
-    }
-
     entry = unserved_entry(item, window, closed_days, closure_starts)
     if entry is none and is_over_limit(window) { fail ItemTooLarge { item } }
 

@@ -27,7 +27,6 @@ proof fn new_visits_keep_rules(
   claim every item, window in windows { takes_right_visits(visits, item, window, unavailable) }
   claim every item in 0..windows.size { visits_received(visits, item) <= most_visits_given }
 
-  prove are_rounds(rounds, visits, windows, unavailable)
   prove every item, window in windows {
     if not has_interval_to_keep(window, unavailable) {
       visits_received(visits, item) == visits_due(window, unavailable)
@@ -80,11 +79,14 @@ proof fn new_leeways_are_right(
   } by {
     // One list at a time keeps the search short.
     prove calendar.closed_days.has(day) == unavailable.has(day)
+
+    // The blocked days are the booked and the closed ones.
     counting.union_has(blocked_days, booked_days, calendar.closed_days, day)
+
+    // The taken days are those and the added ones.
     counting.union_has(taken_days, blocked_days, added_days, day)
   }
 
-  prove are_taken_days(taken_days, visits, unavailable)
   prove every visit in visits {
     has_right_leeway(visit, visits, windows, unavailable, taken_days)
   } by {

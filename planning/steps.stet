@@ -58,10 +58,6 @@ fn divide_needs(windows: [Window], calendar: Calendar) -> Needs fails ItemTooLar
     closed_days_agree(window, calendar.closed_days, unavailable)
   }
 
-  prove every window in windows {
-    needs_module.is_too_large(window, calendar.closed_days) == is_too_large(window, unavailable)
-  }
-
   needs = needs_module.divide(windows, calendar.booked_days, calendar.closed_days)
   proof unserved_are_named(needs.unserved, windows, calendar.closed_days, unavailable)
   needs
@@ -86,9 +82,6 @@ fn days_to_add(
   proof shares_can_be_met(needs, windows, calendar, blocked_days)
   proof dues_can_be_kept(first_dues, windows, unavailable, booked_days, blocked_days)
   added_days = choosing.fewest_days(needs.added, first_dues, calendar.booked_days, blocked_days)
-  prove every day: Int {
-    blocked_days.has(day) == (booked.has(day) or unavailable.has(day))
-  }
 
   prove every extra: List<Int> {
     if would_do(extra, windows, booked, unavailable) {

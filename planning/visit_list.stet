@@ -109,9 +109,6 @@ fn set_leeways(edit visits: [Visit], overlaps: [Span], rounds: Rounds, taken_day
   }
 
   for at, edit visit in visits {
-    invariant differ_only_in_leeways(visits, old visits) and have_same_counts(visits, old visits)
-    invariant every date: Int { added_by(visits, date) == added_by(old visits, date) }
-
     // No leeway depends on another, so one that's been set stays right.
     invariant every windows: List<Window> {
       if are_overlaps(overlaps, old visits, windows) {

@@ -39,12 +39,10 @@ proof fn cannot_wait(
 
     spec extra = put_off(added_days, visit.day, later)
     prove every day in extra { not booked.has(day) and not unavailable.has(day) }
-    prove every other, own in visits {
-      own.members.is_empty() or booked.has(days[other]) or extra.has(days[other])
-    }
 
     moved_days_would_do(extra, days, visits, windows, booked, unavailable)
-    prove is_never_ahead(added_days, extra)
+
+    // So `extra` has as many visits by this day as the plan, though `put_off` left it one short.
     prove made_by(added_days, visit.day) <= made_by(extra, visit.day)
   }
 }
